@@ -1,0 +1,109 @@
+// Works out what the next instruction does, without changing anything. This is the only code that
+// takes a word's value for the program, so it's where poison is caught.
+import ./bank { Cause, Slot }
+import ./isa { Instruction }
+import ./storage { Address, Place, Register, Storage, Tag, Word, memory_words, register }
+
+// The program counter passes the last address if the program runs off the end of memory.
+pub type Counter = Int where 0 <= it <= memory_words
+
+pub type Field = severity | cause | site | place
+
+pub type Action =
+  | go_on
+  | write(Register, u32)
+  | transfer(from: Place, to: Place)
+  | jump(Address)
+  | call(link: Register, Address)
+  | output(u32)
+  | halt
+  | set_handler(Address)
+  | retry
+  | skip
+  | read_field(Register, Slot, Field)
+  | clear_slot(Slot)
+  | read_lost_flag(Register)
+  | fault(Fault)
+
+// Why an instruction can't be carried out.
+pub type Fault = poison(Cause, Place, Tag) | mistake(Mistake)
+
+// A fault of the program's own, which no handler sees.
+pub type Mistake = not_an_instruction(u32) | bad_address(Int) | bad_slot(Int) | not_in_handler
+
+pub inline fn decide(words: Storage, pc: Counter) -> Action {
+  plan(words, pc) catch fault { :fault(fault) }
+}
+
+inline fn plan(words: Storage, pc: Counter) -> Action fails Fault {
+  bits = consume(words, address(pc), :fetch)
+  instruction = isa.decode(bits) else fail Fault.mistake(:not_an_instruction(bits))
+  Instruction { a, b, number, .. } = instruction
+
+  match instruction.op {
+    :halt => :halt
+    :set => :write(a, number)
+    :move => :transfer(register(b), register(a))
+    :load => :transfer(address(operand(words, instruction, :addressing)), register(a))
+    :store => :transfer(register(a), address(operand(words, instruction, :addressing)))
+    :out => :output(consume(words, register(a), :output))
+    :add => compute(words, instruction, (x, y) => x +% y)
+    :subtract => compute(words, instruction, (x, y) => x -% y)
+    :multiply => compute(words, instruction, (x, y) => x *% y)
+    :bit_and => compute(words, instruction, (x, y) => x & y)
+    :bit_or => compute(words, instruction, (x, y) => x | y)
+    :bit_xor => compute(words, instruction, (x, y) => x ^ y)
+    :shift_left => compute(words, instruction, (x, y) => x <<% (y % 32))
+    :shift_right => compute(words, instruction, (x, y) => x >> (y % 32))
+    :less => compute(words, instruction, (x, y) => if x < y { 1 } else { 0 })
+    :jump => :jump(address(operand(words, instruction, :branch)))
+    :jump_if_zero => if consume(words, register(a), :branch) == 0 { :jump(number) } else { :go_on }
+    :jump_unless_zero => if consume(words, register(a), :branch) != 0 {
+      :jump(number)
+    } else {
+      :go_on
+    }
+    :call => :call(a, address(operand(words, instruction, :branch)))
+    :handler => :set_handler(address(operand(words, instruction, :addressing)))
+    :retry => :retry
+    :skip => :skip
+    :severity => :read_field(a, slot(words, instruction), :severity)
+    :cause => :read_field(a, slot(words, instruction), :cause)
+    :site => :read_field(a, slot(words, instruction), :site)
+    :place => :read_field(a, slot(words, instruction), :place)
+    :clear => :clear_slot(slot(words, instruction))
+    :lost => :read_lost_flag(a)
+  }
+}
+
+// Returns a word's value, for a use that depends on it.
+inline fn consume(words: Storage, place: Place, cause: Cause) -> u32 fails Fault {
+  match words.get(place) {
+    :clean(value) => value
+    :poison(tag) => fail Fault.poison(cause, place, tag)
+  }
+}
+
+inline fn operand(words: Storage, instruction: Instruction, cause: Cause) -> u32 fails Fault {
+  if not instruction.adds_b { return instruction.number }
+  consume(words, register(instruction.b), cause) +% u32(instruction.number)
+}
+
+inline fn compute(
+  words: Storage,
+  instruction: Instruction,
+  operation: fn(u32, u32) -> u32,
+) -> Action fails Fault {
+  left = consume(words, register(instruction.a), :arithmetic)
+  right = operand(words, instruction, :arithmetic)
+  :write(instruction.a, operation(left, right))
+}
+
+inline fn address(number: Int) -> Address fails Fault {
+  u16.of(number) else fail Fault.mistake(:bad_address(number))
+}
+
+inline fn slot(words: Storage, instruction: Instruction) -> Slot fails Fault {
+  number = operand(words, instruction, :addressing)
+  Slot.of(number) else fail Fault.mistake(:bad_slot(number))
+}
