@@ -1,0 +1,60 @@
+test "labels, data, comments and each kind of number" {
+  source = """
+    start:\tload r1, [ table + r2 + 1 ]  ; a comment: with a colon
+
+            jnz r15, start
+    table:
+            word 0xffffffff, end+1
+            space 2
+    end:    halt
+    """
+  assembly = assemble(source)
+  expect assembly.program == [0x84_12_0003, 0x22_f0_0000, 0xffff_ffff, 7, 0, 0, 0x01_00_0000]
+  expect evaluate("table+0x10", assembly.labels) == 18 and evaluate("r1", assembly.labels) is none
+}
+
+test "an instruction's text assembles to one that reads the same" (instruction: Instruction) {
+  valid = Instruction {
+    ..instruction,
+    adds_b: instruction.adds_b and instruction.op.form.has_operand,
+  }
+
+  [word] = assemble(valid.text()).program[..] else panic("one line makes one word")
+  expect isa.decode(word)?.text() == valid.text()
+}
+
+test "each mistake is named, with its line" {
+  (line, message) = each(
+    ("frob r1", "'frob' isn't an instruction"),
+    ("halt r1", "expected a line like 'halt'"),
+    ("load r1, 5", "expected a line like 'load r1, [r2+7]'"),
+    ("set r1, r2", "expected a line like 'set r1, 7'"),
+    ("word", "expected a line like 'word 1, 2'"),
+    ("space 1, 2", "expected a line like 'space 8'"),
+    ("out r16", "'r16' isn't one of the registers r0 to r15"),
+    ("jump r1+r2", "an operand can have only one register"),
+    ("jump nowhere", "there's no label 'nowhere'"),
+    ("set r1, 65536", "65536 is above 65535, so load it from a word"),
+    ("set r1, -1", "'-1' isn't a number from 0 to 4294967295"),
+    ("add r1,", "'' isn't a number from 0 to 4294967295"),
+    ("word 4294967296", "'4294967296' isn't a number from 0 to 4294967295"),
+    ("word 4294967295+1", "the sum doesn't fit in 32 bits"),
+    ("r1: halt", "'r1' can't be a label"),
+    ("a: halt", "the label 'a' is already defined"),
+    ("space 65536", "the program doesn't fit in memory"),
+  )
+  expect assemble("a: halt\n{line}") fails error and error == SourceError { line: 2, message }
+}
+
+test "a program can fill memory" {
+  expect assemble("space 65535\nhalt\nend:").program.size == 65536
+}
+
+test "a damaged source is assembled or refused" (position: u8, inserted: Char) {
+  var source = "a: load r1, [r2+b]\nb: word 0x10, a ; c\nspace 3"
+  source.insert(Int(position) % source.size, "{inserted}")
+  _ = assemble(source) catch error {
+    expect 1 <= error.line <= 4
+    return
+  }
+}
