@@ -1,0 +1,39 @@
+import ./assembler
+
+// Word 4 is stored in cycle 0, loaded in cycle 1 and printed in cycle 2.
+const store_then_print = "store r0, [4]\nload r1, [4]\nout r1\nhalt"
+
+fn ending_with(take plan: Plan) -> (Ending, Int) {
+  finish = run(assembler.assemble(store_then_print).program, plan, _ => {})
+  (finish.ending, finish.cycles)
+}
+
+fn hit(cycle: Cycle) -> Damage { Damage { address: 4, cycle } }
+
+test "damage lands just before its cycle's instruction" {
+  expect ending_with(Plan { damages: [hit(0)] }) == (:halted, 4)
+  expect ending_with(Plan { damages: [hit(1)] }) == (:machine_check(:output, Tag(0)), 3)
+  expect ending_with(Plan { damages: [hit(2)] }) == (:halted, 4)
+}
+
+test "damages land by their cycles, and those of one cycle in the order given" {
+  damages: List<Damage> = [hit(Int.max_value()), hit(1), hit(1), hit(0)]
+  expect ending_with(Plan { damages }) == (:machine_check(:output, Tag(2)), 3)
+}
+
+test "a limit allows exactly that many cycles" {
+  expect ending_with(Plan { max_cycles: 0 }) == (:out_of_cycles, 0)
+  expect ending_with(Plan { max_cycles: 3, damages: [hit(9)] }) == (:out_of_cycles, 3)
+  expect ending_with(Plan { max_cycles: 4 }) == (:halted, 4)
+}
+
+test "quiet cycles are shown only if they're asked for" {
+  shows_quiet_cycles = each(false, true)
+  var cycles = List<Int>()
+  _ = run(assembler.assemble(store_then_print).program, Plan { shows_quiet_cycles }, happening => {
+    if happening is :ran(step) { cycles.push(step.cycle) }
+  })
+
+  expected: List<Int> = if shows_quiet_cycles { [0, 1, 2, 3] } else { [2, 3] }
+  expect cycles == expected
+}
