@@ -6,6 +6,7 @@ import ./assembler { Assembly, Labels }
 import ./image
 import ./report
 import ./session { Cycle, Damage, Ending, Plan }
+import ./stories { Stories }
 
 // Runs a program on an invented processor, damages its memory, and explains what came of that.
 type Command =
@@ -72,11 +73,14 @@ fn run(file: cli.File, options: RunOptions) -> Ending {
     max_cycles: options.max_cycles,
   }
 
+  var stories = Stories.new(plan.damages)
   finish = session.run(assembly.program, plan, happening => {
+    stories.observe(happening)
     if happening is :ran(step) and step.event is :printed(value) { Console.print("{value}") }
   })
 
-  Console.print("\n{report.ending_text(finish)}")
+  text = report.text(finish, options.damage, stories.finish(finish.machine.words))
+  Console.print("\n{text.trim_end()}")
   finish.ending
 }
 

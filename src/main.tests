@@ -27,7 +27,7 @@ test "each other ending has its own exit code" with scenarios {
       (
         "print.asm -d value@0",
         1,
-        "A machine check stopped the program after 2 cycles, because of damage 1.",
+        "A machine check stopped the program after 2 cycles: output depended on damage 1.",
       ),
       (
         "empty.bin",
@@ -75,5 +75,99 @@ test "assembling never overwrites the source" with scenarios {
   with_tool(() => {
     expect_refusal("assemble print.asm -o ./print.asm", "--out is the source file")
     expect read_file("print.asm") == print_source
+  })
+}
+
+const sum_source: [u8] = embed "../examples/sum.asm"
+const recover_source: [u8] = embed "../examples/recover.asm"
+const overflow_source: [u8] = embed "../examples/overflow.asm"
+
+fn run_source(source: [u8], options: Str) -> CommandResult {
+  write_file("example.asm", source)
+  run_command("run example.asm {options}")
+}
+
+test "the whole report" with scenarios {
+  expected = """
+
+    A machine check stopped the program after 25 cycles: output depended on damage 3.
+
+    Damage 1 (total@0): overwritten. The word got a new value before anything read it.
+      cycle 0                       word 17 is damaged
+      cycle 22  10: store r1, [17]  word 17 is overwritten, and is clean again
+
+    Damage 2 (note@0): carried. It was copied, but nothing depended on a copy.
+      cycle 0                        word 18 is damaged
+      cycle 0     0: load r4, [18]   copied from word 18 to r4 (deferred, logged in slot 0)
+      cycle 1     1: store r4, [19]  copied from r4 to word 19
+      at the end                     the poison is still in word 18, word 19, r4
+
+    Damage 3 (total@23): fatal. The program depended on it, and had no handler.
+      cycle 23                       word 17 is damaged
+      cycle 23    11: load r5, [17]  copied from word 17 to r5 (deferred, logged in slot 1)
+      cycle 24    12: out r5         MACHINE CHECK: output needs r5 (fatal, logged in slot 2)
+      at the end                     the poison is still in word 17, r5
+
+    Damage 4 (0@99): too late. The run ended before this cycle.
+
+    Error registers at the end: 3 records, and the lost flag is clear.
+      slot 0  deferred  load    site 0   word 18  damage 2
+      slot 1  deferred  load    site 11  word 17  damage 3
+      slot 2  fatal     output  site 12  r5       damage 3
+
+    """
+  with_tool(() => {
+    expect run_source(sum_source, "-d total@0 -d note@0 -d total@23 -d 0@99")
+      == CommandResult { exit_code: 1, stdout: expected }
+  })
+}
+
+test "sum.asm does what its comment says" with scenarios {
+  with_tool(() => {
+    (damage, outcome) = each(
+      ("total@0", "overwritten"),
+      ("total@23", "fatal"),
+      ("prices@0", "fatal"),
+      ("prices@10", "latent"),
+      ("note@0", "carried"),
+      ("again@5", "fatal"),
+    )
+    stdout = run_source(sum_source, "-d {damage}").stdout
+    expect stdout.contains("Damage 1 ({damage}): {outcome}.")
+    expect stdout.starts_with(if outcome == "fatal" { "\nA machine check" } else { "42\n\n" })
+  })
+}
+
+test "recover.asm does what its comment says" with scenarios {
+  with_tool(() => {
+    mended = run_source(recover_source, "-d rate@0")
+    expect mended.exit_code == 0 and mended.stdout.starts_with("42\n\n")
+    expect mended.stdout.contains("Damage 1 (rate@0): handled.")
+
+    killed = run_source(recover_source, "-d rate@0 -d spare@0")
+    expect killed.exit_code == 1 and killed.stdout.contains("r1 now holds damage 2 instead")
+    expect killed.stdout.contains("Damage 2 (spare@0): fatal. The handler itself depended on it")
+  })
+}
+
+test "overflow.asm does what its comment says" with scenarios {
+  with_tool(() => {
+    expect run_source(overflow_source, "-d a@0").stdout.starts_with("1\n2\n0\n0\n0\n\n")
+
+    stdout = run_source(overflow_source, "-d a@0 -d b@0 -d c@0 -d d@0 -d e@0").stdout
+    expect stdout.starts_with("2\n1\n1\n1\n1\n\n")
+    expect stdout.contains("from word 22 to r5 (deferred, lost: the slots are full)")
+    expect stdout.contains("(recoverable, replacing a milder record in slot 0)")
+    expect stdout.contains("its record is lost, to make room for a graver one of damage 1")
+  })
+}
+
+test "a report on poison that spreads says how much it leaves out" with scenarios {
+  with_tool(() => {
+    source = "load r1, [50]\nagain: store r1, [r2+100]\nadd r2, 1\nload r1, [50]\njump again"
+    stdout = run_source(source.bytes, "-d 50@0 --max-cycles 41").stdout
+    expect stdout.contains(" 10 more events\n")
+    expect stdout.contains("word 50, word 100, word 101, word 102, word 103, word 104 and 6 more\n")
+    expect stdout.contains("4 records, and the lost flag is SET.")
   })
 }

@@ -1,18 +1,141 @@
 // Puts a run into words.
+import unicode
+import ./bank { Bank, Cause, Logged }
 import ./decide { Mistake }
-import ./session { Finish }
-import ./storage { Tag }
+import ./isa
+import ./session { Finish, Step }
+import ./storage { Place, Tag, place_name }
+import ./stories { Entry, Incident, Outcome, Story }
 
-pub fn ending_text(finish: Finish) -> Text {
+const places_listed = 6
+
+// The names are the damages as the user wrote them, one for each story.
+pub fn text(finish: Finish, names: [Text], stories: [Story]) -> Text {
+  require names.size == stories.size
+
+  ended_in_handler = finish.machine.interrupted is not none
+  var report = "{ending_text(finish)}\n"
+  for index, story in stories {
+    report.add("\nDamage {index + 1} ({names[index]}): {story_text(story, ended_in_handler)}")
+  }
+
+  if not stories.is_empty() { report.add("\n{bank_text(finish.machine.errors)}") }
+  report
+}
+
+fn ending_text(finish: Finish) -> Text {
   after = "after {finish.cycles.with_noun("cycle")}"
   match finish.ending {
     :halted => "The program halted normally {after}."
-    :machine_check(_, tag) =>
-      "A machine check stopped the program {after}, because of {damage_name(tag)}."
+    :machine_check(cause, tag) => "A machine check stopped the program {after}: {use_name(cause)} depended on {damage_name(tag)}."
     :crashed(mistake) =>
       "The program crashed at address {finish.machine.pc} {after}: {mistake_text(mistake)}."
     :out_of_cycles => "The program was still running {after}, which is the limit."
   }
+}
+
+table explanation(outcome: Outcome, ended_in_handler: Bool) -> Str {
+  :too_late    | _     => "too late. The run ended before this cycle."
+  :overwritten | _     => "overwritten. The word got a new value before anything read it."
+  :discarded   | _     => "discarded. It was copied, but each copy was overwritten unused."
+  :covered     | _     => "covered. Nothing used it, and other poison replaced its last copy."
+  :latent      | _     => "latent. Nothing read the word after it was damaged."
+  :carried     | _     => "carried. It was copied, but nothing depended on a copy."
+  :handled     | _     => "handled. The program depended on it, and its handler was called."
+  :fatal       | false => "fatal. The program depended on it, and had no handler."
+  :fatal       | true  => "fatal. The handler itself depended on it, and can't be interrupted."
+}
+
+fn story_text(story: Story, ended_in_handler: Bool) -> Text {
+  var rows = story.opening.map(entry => entry_row(entry))
+  if story.omitted > 0 {
+    rows.push(["...", "", "{story.omitted.with_noun("more event")}"])
+  }
+
+  rows.append(story.closing.map(entry => entry_row(entry)))
+  if not story.remaining.is_empty() {
+    rows.push(["at the end", "", "the poison is still in {places_text(story.remaining)}"])
+  }
+
+  "{explanation(story.outcome(), ended_in_handler)}\n{indented_table(rows)}"
+}
+
+fn entry_row(entry: Entry) -> List<Text> {
+  instruction = entry.step.map(step => instruction_text(step)) else ""
+  ["cycle {entry.cycle}", instruction, incident_text(entry.incident)]
+}
+
+fn instruction_text(step: Step) -> Text {
+  instruction = match step.fetched {
+    none => "(no such word)"
+    some(:poison(_)) => "(poison)"
+    some(:clean(bits)) => isa.decode(bits)?.text() else "word 0x{Int(bits).hex(8)}"
+  }
+
+  "{step.pc}: {instruction}"
+}
+
+fn incident_text(incident: Incident) -> Text {
+  match incident {
+    :landed(place) => "{place_name(place)} is damaged"
+    :copied(from, to, logged) => {
+      log_note = logged.map(how => " (deferred, {logged_text(how)})") else ""
+      "copied from {place_name(from)} to {place_name(to)}{log_note}"
+    }
+    :erased(place) => "{place_name(place)} is overwritten, and is clean again"
+    :covered(place, tag) => "{place_name(place)} now holds {damage_name(tag)} instead"
+    :used(record, logged) => {
+      need = "{use_name(record.cause)} needs {place_name(record.place)}"
+      "MACHINE CHECK: {need} ({record.severity.name}, {logged_text(logged)})"
+    }
+    :record_replaced(tag) =>
+      "its record is lost, to make room for a graver one of {damage_name(tag)}"
+  }
+}
+
+fn logged_text(logged: Logged) -> Text {
+  match logged {
+    :stored(slot) => "logged in slot {slot}"
+    :replaced(slot, _) => "replacing a milder record in slot {slot}"
+    :dropped => "lost: the slots are full"
+  }
+}
+
+table use_name(cause: Cause) -> Str {
+  :load       => "a load"
+  :arithmetic => "arithmetic"
+  :addressing => "an address"
+  :branch     => "a branch"
+  :output     => "output"
+  :fetch      => "an instruction fetch"
+}
+
+fn places_text(places: [Place]) -> Text {
+  listed = places.first_items(places_listed).map(place => place_name(place)).join(", ")
+  if places.size <= places_listed { return listed }
+  "{listed} and {(places.size - places_listed).with_commas()} more"
+}
+
+fn bank_text(errors: Bank) -> Text {
+  var rows = List<List<Text>>()
+  for slot, held in errors.slots {
+    record = held else continue
+    rows.push([
+      "slot {slot}",
+      "{record.severity.name}",
+      "{record.cause.name}",
+      "site {record.site}",
+      place_name(record.place),
+      damage_name(record.tag),
+    ])
+  }
+
+  flag = if errors.has_lost { "the lost flag is SET" } else { "the lost flag is clear" }
+  "Error registers at the end: {rows.size.with_noun("record")}, and {flag}.\n{indented_table(rows)}"
+}
+
+fn indented_table(rows: [List<Text>]) -> Text {
+  unicode.format_table(rows, []).lines().map(line => "  {line}\n").join("")
 }
 
 // People count damages from 1.

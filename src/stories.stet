@@ -1,0 +1,129 @@
+// Follows each damage through a run, by the tags in the events, and says how it turned out.
+import ./bank { Logged, Record }
+import ./session { Damage, Happening, Step }
+import ./storage { Place, Storage, Tag, place_count }
+
+// A loop can copy poison forever, so a story keeps only this many of its first and last entries.
+const first_entries = 8
+const last_entries = 4
+
+pub type Outcome =
+  | too_late     // The run ended before the damage's cycle.
+  | overwritten  // It was overwritten before it was read.
+  | discarded    // It was copied, but never used, and no copy is left.
+  | covered      // It was never used, and other poison took the place of its last copy.
+  | latent       // It was never read, and is still there.
+  | carried      // It was copied, but never used, and is still there.
+  | handled      // It was used, and each time the handler was called.
+  | fatal        // It was used, and that stopped the program.
+
+pub type Incident =
+  | landed(Place)
+  | copied(from: Place, to: Place, Logged?)
+  | erased(Place)
+  | covered(Place, Tag)
+  | used(Record, Logged)
+  | record_replaced(Tag)
+
+// The step is none if damage did it, and not an instruction.
+pub data Entry { cycle: Int, step: Step?, incident: Incident }
+
+pub type Story {
+  pub readonly opening: List<Entry> = [],
+  pub readonly omitted: Size = 0,
+  pub readonly closing: List<Entry> = [],
+  pub readonly remaining: List<Place> = [],  // where its poison is when the run ends
+  was_copied: Bool = false,
+  was_used: Bool = false,
+  was_fatal: Bool = false,
+  was_last_covered: Bool = false,
+}
+
+pub fn Story.outcome(self) -> Outcome {
+  if @opening.is_empty() { return :too_late }
+  if @was_fatal { return :fatal }
+  if @was_used { return :handled }
+  if not @remaining.is_empty() {
+    return if @was_copied { :carried } else { :latent }
+  }
+
+  if @was_last_covered { return :covered }
+  if @was_copied { :discarded } else { :overwritten }
+}
+
+fn Story.add(edit self, entry: Entry) {
+  match entry.incident {
+    :landed(_) | :record_replaced(_) => {}
+    :copied(_, _, _) => @was_copied = true
+    :erased(_) => @was_last_covered = false
+    :covered(_, _) => @was_last_covered = true
+    :used(record, _) => {
+      @was_used = true
+      @was_fatal = record.severity == :fatal
+    }
+  }
+
+  if @opening.size < first_entries { return @opening.push(entry) }
+  if @closing.size == last_entries {
+    _ = @closing.remove(0)
+    @omitted += 1
+  }
+
+  @closing.push(entry)
+}
+
+pub type Stories { by_tag: List<Story> }
+
+pub fn Stories.new(damages: [Damage]) -> Stories { Stories { by_tag: damages.map(_ => Story {}) } }
+
+pub fn Stories.observe(edit self, happening: Happening) {
+  (cycle, step): (Int, Step?) = match happening {
+    :damaged(_, damage, _) => (damage.cycle, none)
+    :ran(ran) => (ran.cycle, some(ran))
+  }
+
+  each_incident(happening, (tag, incident) => @by_tag[u32(tag)].add(Entry {
+    cycle,
+    step,
+    incident,
+  }))
+}
+
+// Returns a story for each damage, in the plan's order, given the words as the run left them.
+pub fn Stories.finish(take self, words: Storage) -> List<Story> {
+  var stories = take @by_tag
+  for place in 0..place_count {
+    if words.get(place) is :poison(tag) { stories[u32(tag)].remaining.push(place) }
+  }
+
+  stories
+}
+
+// One happening can touch three damages: the one that's copied, the one that it lands on, and the
+// one whose record it replaces.
+pub fn each_incident(happening: Happening, visit: fn(Tag, Incident)) {
+  match happening {
+    :damaged(tag, damage, erased) => {
+      visit(tag, :landed(damage.address))
+      if erased is some(other) { visit(other, :covered(damage.address, tag)) }
+    }
+    :ran(step) => match step.event {
+      :quiet | :printed(_) | :halted | :crashed(_) => {}
+      :erased(place, tag) => visit(tag, :erased(place))
+      :copied(poison) => {
+        visit(poison.tag, :copied(poison.from, poison.to, poison.logged))
+        if poison.erased is some(other) and other != poison.tag {
+          visit(other, :covered(poison.to, poison.tag))
+        }
+
+        if poison.logged is some(:replaced(_, lost)) {
+          visit(lost.tag, :record_replaced(poison.tag))
+        }
+      }
+      :checked(record, logged) => {
+        visit(record.tag, :used(record, logged))
+        if logged is :replaced(_, lost) { visit(lost.tag, :record_replaced(record.tag)) }
+      }
+    }
+  }
+}
