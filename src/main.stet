@@ -15,6 +15,7 @@ type Command =
 
 data RunOptions {
   damage: List<Text>,  // poison a word just before a cycle, as in 12@0 or total+1@30
+  trace: Bool,         // print every cycle as it's run
   max_cycles: Cycle?,  // stop after N cycles
 }
 
@@ -71,11 +72,13 @@ fn run(file: cli.File, options: RunOptions) -> Ending {
   plan = Plan {
     damages: options.damage.map(text => parse_damage(text, assembly.labels)),
     max_cycles: options.max_cycles,
+    shows_quiet_cycles: options.trace,
   }
 
   var stories = Stories.new(plan.damages)
   finish = session.run(assembly.program, plan, happening => {
     stories.observe(happening)
+    if options.trace { Console.print(report.trace_line(happening)) }
     if happening is :ran(step) and step.event is :printed(value) { Console.print("{value}") }
   })
 

@@ -171,3 +171,28 @@ test "a report on poison that spreads says how much it leaves out" with scenario
     expect stdout.contains("4 records, and the lost flag is SET.")
   })
 }
+
+test "a trace shows every cycle, with the output in its place" with scenarios {
+  expected = """
+    cycle 0     0: load r1, [3]
+    cycle 1                                damage 1: word 3 is damaged
+    cycle 1     1: out r1
+    42
+    cycle 2     2: halt
+
+    The program halted normally after 3 cycles.
+
+    """
+  with_tool(() => {
+    expect run_command("run print.asm --trace -d value@1").stdout.starts_with(expected)
+  })
+}
+
+test "a trace shows an instruction as it was fetched" with scenarios {
+  with_tool(() => {
+    expect run_source("store r0, [0]\njump 0".bytes, "--trace").stdout.lines()[..3]
+      == ["cycle 0     0: store r0, [0]", "cycle 1     1: jump 0", "cycle 2     0: word 0x00000000"]
+    expect run_source("jump end\nspace 65534\nend: set r0, 0".bytes, "--trace").stdout.lines()[2]
+      == "cycle 2     65536: (no such word)"
+  })
+}

@@ -3,24 +3,41 @@ import unicode
 import ./bank { Bank, Cause, Logged }
 import ./decide { Mistake }
 import ./isa
-import ./session { Finish, Step }
+import ./session { Finish, Happening, Step }
 import ./storage { Place, Tag, place_name }
 import ./stories { Entry, Incident, Outcome, Story }
 
 const places_listed = 6
+const trace_cycle_width = 11
+const trace_instruction_width = 26
 
 // The names are the damages as the user wrote them, one for each story.
-pub fn text(finish: Finish, names: [Text], stories: [Story]) -> Text {
-  require names.size == stories.size
+pub fn text(finish: Finish, names: [Text], damages: [Story]) -> Text {
+  require names.size == damages.size
 
   ended_in_handler = finish.machine.interrupted is not none
   var report = "{ending_text(finish)}\n"
-  for index, story in stories {
+  for index, story in damages {
     report.add("\nDamage {index + 1} ({names[index]}): {story_text(story, ended_in_handler)}")
   }
 
-  if not stories.is_empty() { report.add("\n{bank_text(finish.machine.errors)}") }
+  if not damages.is_empty() { report.add("\n{bank_text(finish.machine.errors)}") }
   report
+}
+
+pub fn trace_line(happening: Happening) -> Text {
+  (cycle, instruction) = match happening {
+    :damaged(_, damage, _) => (damage.cycle, "")
+    :ran(step) => (step.cycle, instruction_text(step))
+  }
+
+  var notes = List<Text>()
+  stories.each_incident(happening, (tag, incident) => {
+    notes.push("{damage_name(tag)}: {incident_text(incident)}")
+  })
+
+  when = "cycle {cycle}".pad_end(trace_cycle_width)
+  "{when} {instruction.pad_end(trace_instruction_width)} {notes.join("; ")}".trim_end()
 }
 
 fn ending_text(finish: Finish) -> Text {
