@@ -32,7 +32,49 @@ pub type Fault = poison(Cause, Place, Tag) | mistake(Mistake)
 pub type Mistake = not_an_instruction(u32) | bad_address(Int) | bad_slot(Int) | not_in_handler
 
 pub inline fn decide(words: Storage, pc: Counter) -> Action {
+  // The alarm names a word that's poisoned, and that the instruction depends on.
+  claim if result is :fault(:poison(_, place, tag)) {
+    words.get(place) == :poison(tag) and depends_on(words, pc, place)
+  }
+
+  // It's raised whenever there is such a word.
+  claim every place: Place {
+    if words.get(place) is :poison(_) and depends_on(words, pc, place) {
+      result is :fault(:poison(_, _, _))
+    }
+  }
+
   plan(words, pc) catch fault { :fault(fault) }
+}
+
+// An instruction depends on its own word, on the register in its operand, and on a register that it
+// computes with, tests or prints. It doesn't depend on what it copies or overwrites.
+pub spec fn depends_on(words: Storage, pc: Counter, place: Place) -> Bool {
+  if pc == memory_words { return false }
+  if place == pc { return true }
+  :clean(bits) = words.get(pc) else return false
+  instruction = isa.decode(bits) else return false
+  uses_a = instruction.op is :add | :subtract | :multiply | :bit_and | :bit_or | :bit_xor
+    | :shift_left | :shift_right | :less | :jump_if_zero | :jump_unless_zero | :out
+  uses_b = instruction.op.form.has_operand and instruction.adds_b
+  (uses_a and place == register(instruction.a)) or (uses_b and place == register(instruction.b))
+}
+
+// Whether `healthy` could be what `damaged` would hold if the damage had never happened.
+pub spec fn agrees_where_clean(damaged: Storage, healthy: Storage) -> Bool {
+  every place: Place {
+    damaged.get(place) is :poison(_) or damaged.get(place) == healthy.get(place)
+  }
+}
+
+// The harm: damage silently changes what a program does. Unless the alarm is raised, the output,
+// the branch, the address and the sum are those that any other values in the poisoned words would
+// give.
+pub proof fn poison_decides_nothing(damaged: Storage, healthy: Storage, pc: Counter) {
+  require agrees_where_clean(damaged, healthy)
+
+  claim decide(damaged, pc) is :fault(:poison(_, _, _))
+    or decide(damaged, pc) == decide(healthy, pc)
 }
 
 inline fn plan(words: Storage, pc: Counter) -> Action fails Fault {
