@@ -1,6 +1,6 @@
 // The processor: it carries out one instruction a cycle, and raises machine checks.
 import ./bank { Bank, Cause, Logged, Record }
-import ./decide { Action, Counter, Field, Mistake }
+import ./decide { Action, Counter, Field, Mistake, agrees_where_clean, depends_on }
 import ./storage { Address, Place, Storage, Tag, Word, memory_words, register }
 
 // A program's words, which are loaded at address 0.
@@ -13,7 +13,7 @@ pub type Machine {
   pub readonly handler: Address? = none,
 
   // The address of the instruction that faulted, for as long as its handler runs.
-  pub readonly interrupted: Counter? = none,
+  pub readonly interrupted: Address? = none,
 }
 
 // What an observer sees of one cycle.
@@ -42,10 +42,52 @@ pub fn Machine.new(program: Program) -> Machine {
 
 // Poisons a word of memory, which the processor doesn't notice. Returns the poison that was there.
 pub fn Machine.damage(edit self, address: Address, tag: Tag) -> Tag? {
+  claim @words.get(address) == :poison(tag)
+  claim every place: Place {
+    place == address or @words.get(place) == (old @words).get(place)
+  }
+
+  claim identical(self, Machine { ..old self, words: @words })
+
   @write(address, :poison(tag))
 }
 
-pub inline fn Machine.step(edit self) -> Event { @perform(decide.decide(@words, @pc)) }
+pub inline fn Machine.step(edit self) -> Event {
+  claim never panics
+
+  // There's a machine check whenever the instruction depends on poison, and at no other time.
+  claim every place: Place {
+    if (old @words).get(place) is :poison(_) and depends_on(old @words, old @pc, place) {
+      result is :checked(_, _)
+    }
+  }
+
+  claim if result is :checked(record, _) {
+    (old @words).get(record.place) == :poison(record.tag)
+      and depends_on(old @words, old @pc, record.place)
+  }
+
+  // It's fatal only if no handler can be called.
+  claim if result is :checked(record, _) {
+    (record.severity == :fatal) == (old @handler is none or old @interrupted is not none)
+  }
+
+  // Its record is in the error registers, or else the flag says that something was lost.
+  claim if result is :checked(record, _) { @errors.has_lost or @errors.slots.has(record) }
+
+  // A copy carries poison, any other write leaves a clean word, and no other word changes.
+  claim every place: Place {
+    match decide.decide(old @words, old @pc) {
+      :transfer(from, to) if place == to => @words.get(place) == (old @words).get(from)
+      :write(number, value) if place == register(number) => @words.get(place) == :clean(value)
+      :call(number, _) | :read_field(number, _, _) | :read_lost_flag(number)
+        if place == register(number) => @words.get(place) is :clean(_)
+      else => @words.get(place) == (old @words).get(place)
+    }
+  }
+
+  @perform(decide.decide(@words, @pc))
+}
 
 inline fn Machine.perform(edit self, action: Action) -> Event {
   match action {
@@ -71,7 +113,7 @@ inline fn Machine.perform(edit self, action: Action) -> Event {
       @go_to(@pc + 1)
     }
     :retry => @go_to(@interrupted.take() else return :crashed(:not_in_handler))
-    :skip => @go_to((@interrupted.take() else return :crashed(:not_in_handler)) + 1)
+    :skip => @go_to(Int(@interrupted.take() else return :crashed(:not_in_handler)) + 1)
     :read_field(number, slot, field) => {
       @finish_with(register(number), field_value(@errors.slots[slot], field))
     }
@@ -120,7 +162,7 @@ fn Machine.raise_check(edit self, cause: Cause, place: Place, tag: Tag) -> Event
   var record = Record { severity: :fatal, cause, site: u16(@pc), place, tag }
   if @handler is some(handler) and @interrupted is none {
     record.severity = :recoverable
-    @interrupted = @pc
+    @interrupted = record.site
     @pc = handler
   }
 
@@ -136,4 +178,34 @@ fn field_value(slot: Record?, field: Field) -> u32 {
     :site => record.site
     :place => u32(record.place)
   }
+}
+
+// The harm: a damaged machine strays from an undamaged one with no alarm. This is never called. It
+// takes a cycle on both, so that the prover can compare them. Each starts and ends the cycle alike,
+// unless there's a machine check or the program reads the error registers to learn of the damage.
+pub fn keeps_step(edit damaged: Machine, edit healthy: Machine) -> ProofOnly<Bool> {
+  proved require is_twin(damaged, healthy)
+  claim result
+
+  action = decide.decide(damaged.words, damaged.pc)
+  proof decide.poison_decides_nothing(damaged.words, healthy.words, damaged.pc)
+  seen = damaged.step()
+  expected = healthy.step()
+  proof_only(
+    seen is :checked(_, _)
+      or action is :read_field(_, _, _) | :read_lost_flag(_)
+      or (is_twin(damaged, healthy) and outward(seen) == outward(expected))
+  )
+}
+
+spec fn is_twin(damaged: Machine, healthy: Machine) -> Bool {
+  agrees_where_clean(damaged.words, healthy.words)
+    and damaged.pc == healthy.pc
+    and damaged.handler == healthy.handler
+    and damaged.interrupted == healthy.interrupted
+}
+
+// An event, as it looks to someone who can't see poison move.
+spec fn outward(event: Event) -> Event {
+  if event is :erased(_, _) | :copied(_) { :quiet } else { event }
 }
