@@ -13,3 +13,19 @@
 4. Damage that's overwritten before being read never stops the program.
 5. When the error registers are full, a milder error never replaces a graver one, and the loss is flagged.
 6. The report gives each damage the outcome that it really had.
+
+## Other rules
+- Only memory can be damaged. Poison reaches a register by being loaded.
+- Damages are numbered from 1 in the command line's order, and those of one cycle land in that order.
+- Poison that lands on poison replaces it, and takes the blame for that word from then on.
+- Each load of poison is logged, even of a word that has been logged before. A `move` or a `store` of poison isn't.
+- If an instruction depends on two poisoned registers, the record names `ra`.
+- A poisoned jump or call target has the cause branch. A poisoned handler address or slot number has the cause addressing.
+- The handler shares the program's registers, and counts as running until `retry` or `skip`, wherever it jumps.
+- A word that's no instruction, an address above 65535, a slot above 3, or `retry` or `skip` outside the handler crashes the program. No handler is called, and nothing is logged.
+- An instruction's unused fields are ignored, and `rb+n` wraps at 32 bits.
+- A damage that was used is reported as handled or fatal, even if copies of it remain.
+- The report lists a damage's first 8 and last 4 events, and 6 of the places that it's still in, and counts the rest. `--trace` shows every event.
+- The program's output, the trace and the report all go to standard output, with a blank line before the report.
+- A run has no cycle limit unless one is given, and one that's interrupted prints no report.
+- `assemble` refuses to write over its source.

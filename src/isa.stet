@@ -1,6 +1,6 @@
 // The instruction set. An instruction is one word, whose bytes are, from the most significant:
 //
-//   1 byte   the opcode, plus 0x80 if the operand is register b + the number, and not the number alone
+//   1 byte   the opcode, plus 0x80 if the operand is register b + the number
 //   1 byte   register a in the high four bits, and register b in the low four
 //   2 bytes  the number
 //
