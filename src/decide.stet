@@ -2,6 +2,7 @@
 // takes a word's value for the program, so it's where poison is caught.
 import ./bank { Cause, Slot }
 import ./isa { Instruction }
+import ./manual { depends_on }
 import ./storage { Address, Place, Register, Storage, Tag, Word, memory_words, register }
 
 // The program counter passes the last address if the program runs off the end of memory.
@@ -45,19 +46,6 @@ pub inline fn decide(words: Storage, pc: Counter) -> Action {
   }
 
   plan(words, pc) catch fault { :fault(fault) }
-}
-
-// An instruction depends on its own word, on the register in its operand, and on a register that it
-// computes with, tests or prints. It doesn't depend on what it copies or overwrites.
-pub spec fn depends_on(words: Storage, pc: Counter, place: Place) -> Bool {
-  if pc == memory_words { return false }
-  if place == pc { return true }
-  :clean(bits) = words.get(pc) else return false
-  instruction = isa.decode(bits) else return false
-  uses_a = instruction.op is :add | :subtract | :multiply | :bit_and | :bit_or | :bit_xor
-    | :shift_left | :shift_right | :less | :jump_if_zero | :jump_unless_zero | :out
-  uses_b = instruction.op.form.has_operand and instruction.adds_b
-  (uses_a and place == register(instruction.a)) or (uses_b and place == register(instruction.b))
 }
 
 // Whether `healthy` could be what `damaged` would hold if the damage had never happened.

@@ -6,7 +6,8 @@
 //
 // Fields that an instruction doesn't use are ignored. No opcode is 0, so a program that runs into
 // empty memory stops.
-import ./storage { Register }
+import ./manual
+import ./storage { Register, register }
 
 const adds_b_flag = 0x80
 
@@ -74,6 +75,16 @@ fn list_ops_by_first_byte() -> [Op?; 256] {
 
 // Returns none if the word isn't an instruction.
 pub inline fn decode(word: u32) -> Instruction? {
+  spec fields = manual.fields_of(word)
+  claim (result is not none) == fields.is_valid()
+  claim if result is some(instruction) {
+    instruction.op.code == fields.opcode
+      and register(instruction.a) == fields.a
+      and register(instruction.b) == fields.b
+      and instruction.number == fields.number
+      and instruction.adds_b == fields.has_base
+  }
+
   first_byte = u8(word >> 24)
   Instruction {
     op: try ops_by_first_byte[first_byte],

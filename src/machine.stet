@@ -1,6 +1,7 @@
 // The processor: it carries out one instruction a cycle, and raises machine checks.
 import ./bank { Bank, Cause, Logged, Record }
-import ./decide { Action, Counter, Field, Mistake, agrees_where_clean, depends_on }
+import ./decide { Action, Counter, Field, Mistake, agrees_where_clean }
+import ./manual { depends_on }
 import ./storage { Address, Place, Storage, Tag, Word, memory_words, register }
 
 // A program's words, which are loaded at address 0.
