@@ -45,7 +45,38 @@ pub inline fn decide(words: Storage, pc: Counter) -> Action {
     }
   }
 
+  // Any other instruction does what the manual says, to the words that it names.
+  claim if manual.running(words, pc) is some(instruction) {
+    carries_out(result, instruction)
+  } else {
+    result is :fault(_)
+  }
+
   plan(words, pc) catch fault { :fault(fault) }
+}
+
+// This leaves out what arithmetic gives, and whether a branch is taken.
+spec fn carries_out(action: Action, instruction: manual.Running) -> Bool {
+  manual.Running { opcode, a, b, x } = instruction
+  match action {
+    :halt => opcode == 0x01
+    :write(number, _) => opcode is 0x02 | 0x10..=0x18 and register(number) == a
+    :transfer(from, to) => (opcode == 0x03 and from == b and to == a)
+      or (opcode == 0x04 and from == x and to == a)
+      or (opcode == 0x05 and from == a and to == x)
+    :output(_) => opcode == 0x06
+    :jump(address) => opcode is 0x20..=0x22 and address == x
+    :go_on => opcode is 0x21 | 0x22
+    :call(link, address) => opcode == 0x23 and register(link) == a and address == x
+    :set_handler(address) => opcode == 0x30 and address == x
+    :retry => opcode == 0x31
+    :skip => opcode == 0x32
+    :read_field(number, slot, field) =>
+      opcode == 0x33 + Int(field) and register(number) == a and slot == x
+    :clear_slot(slot) => opcode == 0x37 and slot == x
+    :read_lost_flag(number) => opcode == 0x38 and register(number) == a
+    :fault(_) => false
+  }
 }
 
 // Whether `healthy` could be what `damaged` would hold if the damage had never happened.

@@ -36,6 +36,10 @@ pub data PoisonCopy {
 }
 
 pub fn Machine.new(program: Program) -> Machine {
+  // A machine starts with its program, and with no poison, no records and no handler.
+  claim every place: Place { result.words.get(place) == :clean(program.get(place) else 0) }
+  claim result == Machine { words: result.words }
+
   var words = Storage.new()
   for address, bits in program { words.set(address, :clean(bits)) }
   Machine { words }
@@ -77,6 +81,22 @@ pub inline fn Machine.step(edit self) -> Event {
   claim if result is :checked(record, _) { @errors.has_lost or @errors.slots.has(record) }
 
   // A copy carries poison, any other write leaves a clean word, and no other word changes.
+  spec source = manual.source(old @words, old @pc)
+  spec target = manual.target(old @words, old @pc)
+  claim every place: Place {
+    if target != place {
+      @words.get(place) == (old @words).get(place)
+    } else if source is some(from) {
+      @words.get(place) == (old @words).get(from)
+    } else {
+      @words.get(place) is :clean(_)
+    }
+  }
+
+  // The report is told of each copy of poison, and of each poison that's overwritten.
+  claim tells_of_poison(result, old @words, source, target)
+
+  // The words are changed just as `decide` said.
   claim every place: Place {
     match decide.decide(old @words, old @pc) {
       :transfer(from, to) if place == to => @words.get(place) == (old @words).get(from)
@@ -178,6 +198,25 @@ fn field_value(slot: Record?, field: Field) -> u32 {
     :cause => record.cause.code
     :site => record.site
     :place => u32(record.place)
+  }
+}
+
+spec fn tells_of_poison(event: Event, before: Storage, source: Int?, target: Int?) -> Bool {
+  copied = poison_at(before, source)
+  erased = poison_at(before, target)
+  match event {
+    :copied(told) =>
+      copied == told.tag and source == told.from and target == told.to and erased == told.erased
+    :erased(place, tag) => copied is none and target == place and erased == tag
+    else => copied is none and erased is none
+  }
+}
+
+spec fn poison_at(words: Storage, place: Int?) -> Tag? {
+  if place is some(at) and 0 <= at < storage.place_count and words.get(at) is :poison(tag) {
+    tag
+  } else {
+    none
   }
 }
 

@@ -25,6 +25,8 @@ pub spec fn Fields.is_valid(self) -> Bool {
   }
 }
 
+spec fn Fields.uses_a(self) -> Bool { @opcode is 0x06 | 0x10..=0x18 | 0x21 | 0x22 }
+
 // The instruction at pc, if there's a clean and valid one.
 pub spec fn fetch(words: Storage, pc: Int) -> Fields? {
   if not 0 <= pc < r0 { return none }
@@ -37,6 +39,45 @@ pub spec fn fetch(words: Storage, pc: Int) -> Fields? {
 pub spec fn depends_on(words: Storage, pc: Int, place: Place) -> Bool {
   if pc < r0 and place == pc { return true }
   fields = fetch(words, pc) else return false
-  uses_a = fields.opcode is 0x06 | 0x10..=0x18 | 0x21 | 0x22
-  (uses_a and place == fields.a) or (fields.has_base and place == fields.b)
+  (fields.uses_a() and place == fields.a) or (fields.has_base and place == fields.b)
+}
+
+// An instruction that's carried out. `x` is the value of its operand.
+pub spec data Running { opcode: Int, a: Int, b: Int, x: Int }
+
+// The instruction at pc, unless it depends on poison, or names an address or a slot that there
+// isn't.
+pub spec fn running(words: Storage, pc: Int) -> Running? {
+  fields = fetch(words, pc) else return none
+  if fields.uses_a() and words.get(fields.a) is :poison(_) { return none }
+  var x = fields.number
+  if fields.has_base {
+    :clean(base) = words.get(fields.b) else return none
+    x = (x + base) % 0x1_0000_0000
+  }
+
+  if fields.opcode is 0x04 | 0x05 | 0x20 | 0x23 | 0x30 and x > 65535 { return none }
+  if fields.opcode is 0x33..=0x37 and x > 3 { return none }
+  Running { opcode: fields.opcode, a: fields.a, b: fields.b, x }
+}
+
+// The word that a `move`, a `load` or a `store` copies.
+pub spec fn source(words: Storage, pc: Int) -> Int? {
+  instruction = running(words, pc) else return none
+  match instruction.opcode {
+    0x03 => instruction.b
+    0x04 => instruction.x
+    0x05 => instruction.a
+    else => none
+  }
+}
+
+// The word that an instruction writes.
+pub spec fn target(words: Storage, pc: Int) -> Int? {
+  instruction = running(words, pc) else return none
+  match instruction.opcode {
+    0x02..=0x04 | 0x10..=0x18 | 0x23 | 0x33..=0x36 | 0x38 => instruction.a
+    0x05 => instruction.x
+    else => none
+  }
 }
