@@ -71,6 +71,9 @@ pub fn Bank.log(edit self, record: Record) -> Logged {
     (old @slots)[slot] is none or @slots[slot] == (old @slots)[slot]
   }
 
+  // It takes the first empty slot, or else the first of the mildest.
+  claim @has_logged(old self, record, result)
+
   var mildest: Slot = 0
   for slot in 1..slot_count {
     if rank(@slots[slot]) < rank(@slots[mildest]) { mildest = slot }
@@ -87,15 +90,23 @@ pub fn Bank.log(edit self, record: Record) -> Logged {
   :replaced(mildest, held)
 }
 
-pub fn Bank.clear(edit self, slot: Slot) { @slots[slot] = none }
+pub fn Bank.clear(edit self, slot: Slot) {
+  claim @is_cleared(old self, slot)
+
+  @slots[slot] = none
+}
 
 // Returns the flag and lowers it in one step, so that no loss can slip in between the two.
-pub fn Bank.take_lost_flag(edit self) -> Bool { replace(edit @has_lost, false) }
+pub fn Bank.take_lost_flag(edit self) -> Bool {
+  claim result == old @has_lost and not @has_lost and @slots == old @slots
+
+  replace(edit @has_lost, false)
+}
 
 fn rank(slot: Record?) -> u32 { slot?.severity.level else 0 }
 
 // The claims' own order of gravity, which doesn't share the code's.
-spec fn level(slot: Record?) -> Int {
+pub spec fn level(slot: Record?) -> Int {
   record = slot else return 0
   match record.severity {
     :deferred => 1
@@ -107,5 +118,40 @@ spec fn level(slot: Record?) -> Int {
 spec fn Bank.is_same_but(self, before: Bank, changed: Slot, record: Record) -> Bool {
   every slot in 0..slot_count {
     if slot == changed { @slots[slot] == record } else { @slots[slot] == before.slots[slot] }
+  }
+}
+
+// Whether this is exactly what `before` becomes when the record is logged.
+pub spec fn Bank.has_logged(self, before: Bank, record: Record, logged: Logged) -> Bool {
+  match logged {
+    :stored(slot) => before.slots[slot] is none
+      and before.is_first_of_mildest(slot)
+      and @is_same_but(before, slot, record)
+      and @has_lost == before.has_lost
+    :replaced(slot, lost) => before.slots[slot] == lost
+      and level(lost) < level(record)
+      and before.is_first_of_mildest(slot)
+      and @is_same_but(before, slot, record)
+      and @has_lost
+    :dropped => @slots == before.slots
+      and @has_lost
+      and every slot in 0..slot_count { level(before.slots[slot]) >= level(record) }
+  }
+}
+
+spec fn Bank.is_first_of_mildest(self, slot: Slot) -> Bool {
+  every other in 0..slot_count {
+    if other < slot {
+      level(@slots[slot]) < level(@slots[other])
+    } else {
+      level(@slots[slot]) <= level(@slots[other])
+    }
+  }
+}
+
+// Whether this is `before` with one slot emptied. The flag stays as it was.
+pub spec fn Bank.is_cleared(self, before: Bank, cleared: Int) -> Bool {
+  @has_lost == before.has_lost and every slot in 0..slot_count {
+    if slot == cleared { @slots[slot] is none } else { @slots[slot] == before.slots[slot] }
   }
 }

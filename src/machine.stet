@@ -1,5 +1,5 @@
 // The processor: it carries out one instruction a cycle, and raises machine checks.
-import ./bank { Bank, Cause, Logged, Record }
+import ./bank { Bank, Cause, Logged, Record, level, slot_count }
 import ./decide { Action, Counter, Field, Mistake, agrees_where_clean }
 import ./manual { depends_on }
 import ./storage { Address, Place, Storage, Tag, Word, memory_words, register }
@@ -58,6 +58,11 @@ pub fn Machine.damage(edit self, address: Address, tag: Tag) -> Tag? {
 }
 
 pub inline fn Machine.step(edit self) -> Event {
+  spec opcode = manual.opcode(old @words, old @pc)
+  spec source = manual.source(old @words, old @pc)
+  spec target = manual.target(old @words, old @pc)
+  spec cleared = manual.cleared_slot(old @words, old @pc)
+
   claim never panics
 
   // There's a machine check whenever the instruction depends on poison, and at no other time.
@@ -81,8 +86,6 @@ pub inline fn Machine.step(edit self) -> Event {
   claim if result is :checked(record, _) { @errors.has_lost or @errors.slots.has(record) }
 
   // A copy carries poison, any other write leaves a clean word, and no other word changes.
-  spec source = manual.source(old @words, old @pc)
-  spec target = manual.target(old @words, old @pc)
   claim every place: Place {
     if target != place {
       @words.get(place) == (old @words).get(place)
@@ -95,6 +98,36 @@ pub inline fn Machine.step(edit self) -> Event {
 
   // The report is told of each copy of poison, and of each poison that's overwritten.
   claim tells_of_poison(result, old @words, source, target)
+
+  // A machine check or a load of poison logs one true record. Nothing else changes the error
+  // registers, except that `clear` empties its slot and `lost` lowers the flag.
+  spec before = old @errors
+  claim if result is :checked(record, logged) {
+    @errors.has_logged(before, record, logged) and is_record_of_check(record, old @words, old @pc)
+  } else if opcode == 0x04 and poison_at(old @words, source) is not none {
+    result is :copied(told) and has_logged_load(@errors, before, told, old @pc)
+  } else if cleared is some(slot) {
+    @errors.is_cleared(before, slot)
+  } else {
+    @errors.slots == before.slots and @errors.has_lost == (before.has_lost and opcode != 0x38)
+  }
+
+  claim if result is :copied(told) { (told.logged is not none) == (opcode == 0x04) }
+
+  // The harm: a handler misses an error. Unless the program clears it, a record only gives way to a
+  // graver one, when every slot is full, and with the flag up.
+  claim every slot in 0..slot_count {
+    if before.slots[slot] is some(held) and @errors.slots[slot] != held and cleared != slot {
+      level(@errors.slots[slot]) > level(held)
+        and @errors.has_lost
+        and every other in 0..slot_count { before.slots[other] is not none }
+    }
+  }
+
+  // The flag stays up until the program has it in a register.
+  claim if before.has_lost and not @errors.has_lost {
+    opcode == 0x38 and target is some(place) and @words.get(place) == :clean(1)
+  }
 
   // The words are changed just as `decide` said.
   claim every place: Place {
@@ -199,6 +232,19 @@ fn field_value(slot: Record?, field: Field) -> u32 {
     :site => record.site
     :place => u32(record.place)
   }
+}
+
+spec fn is_record_of_check(record: Record, words: Storage, pc: Counter) -> Bool {
+  record.severity != :deferred
+    and record.cause.code == manual.cause(words, pc)
+    and record.site == pc
+}
+
+spec fn has_logged_load(errors: Bank, before: Bank, told: PoisonCopy, pc: Counter) -> Bool {
+  logged = told.logged else return false
+  site = u16.of(pc) else return false
+  record = Record { severity: :deferred, cause: :load, site, place: told.from, tag: told.tag }
+  errors.has_logged(before, record, logged)
 }
 
 spec fn tells_of_poison(event: Event, before: Storage, source: Int?, target: Int?) -> Bool {

@@ -81,3 +81,23 @@ pub spec fn target(words: Storage, pc: Int) -> Int? {
     else => none
   }
 }
+
+// The opcode of the instruction that's carried out, or 0 if none is.
+pub spec fn opcode(words: Storage, pc: Int) -> Int { running(words, pc)?.opcode else 0 }
+
+// The slot that a `clear` empties.
+pub spec fn cleared_slot(words: Storage, pc: Int) -> Int? {
+  instruction = running(words, pc) else return none
+  if instruction.opcode == 0x37 { instruction.x } else { none }
+}
+
+// The code of the cause that's recorded if the instruction at pc depends on poison.
+pub spec fn cause(words: Storage, pc: Int) -> Int {
+  fields = fetch(words, pc) else return 6
+  match fields.opcode {
+    0x10..=0x18 => 2
+    0x20..=0x23 => 4
+    0x06 => 5
+    else => 3
+  }
+}
