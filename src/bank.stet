@@ -155,3 +155,9 @@ pub spec fn Bank.is_cleared(self, before: Bank, cleared: Int) -> Bool {
     if slot == cleared { @slots[slot] is none } else { @slots[slot] == before.slots[slot] }
   }
 }
+
+// What a program may read of a slot: its severity, cause, site and place.
+pub spec fn visible(slot: Record?) -> [Int; 4] {
+  record = slot else return [0; 4]
+  [level(record), Int(record.cause.code), Int(record.site), record.place]
+}

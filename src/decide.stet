@@ -96,6 +96,19 @@ pub proof fn poison_decides_nothing(damaged: Storage, healthy: Storage, pc: Coun
     or decide(damaged, pc) == decide(healthy, pc)
 }
 
+// If the same words are poisoned, even the alarm is the same, but for its tag.
+pub proof fn tags_decide_nothing(first: Storage, second: Storage, pc: Counter) {
+  require agrees_where_clean(first, second), agrees_where_clean(second, first)
+
+  claim if decide(first, pc) is :fault(:poison(cause, place, _)) {
+    decide(second, pc) is :fault(:poison(other_cause, other_place, _))
+      and cause == other_cause
+      and place == other_place
+  } else {
+    decide(first, pc) == decide(second, pc)
+  }
+}
+
 inline fn plan(words: Storage, pc: Counter) -> Action fails Fault {
   bits = consume(words, address(pc), :fetch)
   instruction = isa.decode(bits) else fail Fault.mistake(:not_an_instruction(bits))

@@ -1,5 +1,7 @@
 // The processor: it carries out one instruction a cycle, and raises machine checks.
-import ./bank { Bank, Cause, Logged, Record, level, slot_count }
+part twins
+
+import ./bank { Bank, Cause, Logged, Record, level, slot_count, visible }
 import ./decide { Action, Counter, Field, Mistake, agrees_where_clean }
 import ./manual { depends_on }
 import ./storage { Address, Place, Storage, Tag, Word, memory_words, register }
@@ -127,6 +129,18 @@ pub inline fn Machine.step(edit self) -> Event {
   // The flag stays up until the program has it in a register.
   claim if before.has_lost and not @errors.has_lost {
     opcode == 0x38 and target is some(place) and @words.get(place) == :clean(1)
+  }
+
+  // The program reads a record's four fields and the flag as they are.
+  claim if manual.running(old @words, old @pc) is some(instruction)
+      and opcode is 0x33..=0x36 | 0x38 {
+    @words.get(instruction.a) is :clean(value)
+      and value
+        == if opcode == 0x38 {
+          Int(before.has_lost)
+        } else {
+          visible(before.slots[instruction.x])[opcode - 0x33]
+        }
   }
 
   // The words are changed just as `decide` said.
@@ -264,34 +278,4 @@ spec fn poison_at(words: Storage, place: Int?) -> Tag? {
   } else {
     none
   }
-}
-
-// The harm: a damaged machine strays from an undamaged one with no alarm. This is never called. It
-// takes a cycle on both, so that the prover can compare them. Each starts and ends the cycle alike,
-// unless there's a machine check or the program reads the error registers to learn of the damage.
-pub fn keeps_step(edit damaged: Machine, edit healthy: Machine) -> ProofOnly<Bool> {
-  proved require is_twin(damaged, healthy)
-  claim result
-
-  action = decide.decide(damaged.words, damaged.pc)
-  proof decide.poison_decides_nothing(damaged.words, healthy.words, damaged.pc)
-  seen = damaged.step()
-  expected = healthy.step()
-  proof_only(
-    seen is :checked(_, _)
-      or action is :read_field(_, _, _) | :read_lost_flag(_)
-      or (is_twin(damaged, healthy) and outward(seen) == outward(expected))
-  )
-}
-
-spec fn is_twin(damaged: Machine, healthy: Machine) -> Bool {
-  agrees_where_clean(damaged.words, healthy.words)
-    and damaged.pc == healthy.pc
-    and damaged.handler == healthy.handler
-    and damaged.interrupted == healthy.interrupted
-}
-
-// An event, as it looks to someone who can't see poison move.
-spec fn outward(event: Event) -> Event {
-  if event is :erased(_, _) | :copied(_) { :quiet } else { event }
 }

@@ -1,0 +1,74 @@
+// Rules that compare two machines. Nothing calls these functions. Each takes a cycle on both
+// machines, so that the prover can compare them.
+part of machine
+
+// The harm: a damaged machine strays from an undamaged one with no alarm. Each starts and ends the
+// cycle alike, unless there's a machine check, or the program reads error registers that differ.
+pub fn keeps_step(edit damaged: Machine, edit healthy: Machine) -> ProofOnly<Bool> {
+  proved require is_twin(damaged, healthy)
+  claim result
+
+  spec learns_of_damage = manual.opcode(damaged.words, damaged.pc) is 0x33..=0x36 | 0x38
+    and not reads_alike(damaged.errors, healthy.errors)
+  proof decide.poison_decides_nothing(damaged.words, healthy.words, damaged.pc)
+  seen = damaged.step()
+  expected = healthy.step()
+  proof_only(
+    seen is :checked(_, _)
+      or learns_of_damage
+      or (is_twin(damaged, healthy) and outward(seen) == outward(expected))
+  )
+}
+
+// The harm: a program gets at a poisoned word's own bits, which hold its damage's number. Two
+// machines that differ only in those numbers still do after any cycle, even a machine check or a
+// read of the error registers.
+pub fn hides_numbers(edit first: Machine, edit second: Machine) -> ProofOnly<Bool> {
+  proved require differs_only_in_tags(first, second)
+  claim result
+
+  proof decide.tags_decide_nothing(first.words, second.words, first.pc)
+  first_event = first.step()
+  second_event = second.step()
+  prove looks_alike(first_event, second_event)
+  prove has_same_control(first, second)
+  prove reads_alike(first.errors, second.errors)
+  prove agrees_where_clean(first.words, second.words)
+  prove agrees_where_clean(second.words, first.words)
+  proof_only(differs_only_in_tags(first, second) and looks_alike(first_event, second_event))
+}
+
+spec fn is_twin(damaged: Machine, healthy: Machine) -> Bool {
+  agrees_where_clean(damaged.words, healthy.words) and has_same_control(damaged, healthy)
+}
+
+spec fn differs_only_in_tags(first: Machine, second: Machine) -> Bool {
+  agrees_where_clean(first.words, second.words)
+    and agrees_where_clean(second.words, first.words)
+    and has_same_control(first, second)
+    and reads_alike(first.errors, second.errors)
+}
+
+spec fn has_same_control(first: Machine, second: Machine) -> Bool {
+  first.pc == second.pc
+    and first.handler == second.handler
+    and first.interrupted == second.interrupted
+}
+
+spec fn reads_alike(first: Bank, second: Bank) -> Bool {
+  first.has_lost == second.has_lost
+    and every slot in 0..slot_count { visible(first.slots[slot]) == visible(second.slots[slot]) }
+}
+
+spec fn looks_alike(first: Event, second: Event) -> Bool {
+  if first is :checked(record, _) {
+    second is :checked(other, _) and visible(record) == visible(other)
+  } else {
+    outward(first) == outward(second)
+  }
+}
+
+// An event, as it looks to someone who can't see poison move.
+spec fn outward(event: Event) -> Event {
+  if event is :erased(_, _) | :copied(_) { :quiet } else { event }
+}
