@@ -60,6 +60,7 @@ pub fn Machine.damage(edit self, address: Address, tag: Tag) -> Tag? {
 }
 
 pub inline fn Machine.step(edit self) -> Event {
+  spec instruction = manual.running(old @words, old @pc)
   spec opcode = manual.opcode(old @words, old @pc)
   spec source = manual.source(old @words, old @pc)
   spec target = manual.target(old @words, old @pc)
@@ -86,6 +87,33 @@ pub inline fn Machine.step(edit self) -> Event {
 
   // Its record is in the error registers, or else the flag says that something was lost.
   claim if result is :checked(record, _) { @errors.has_lost or @errors.slots.has(record) }
+
+  // The handler is called in the instruction's place. It's running from then until `retry` goes
+  // back to that instruction, or `skip` to the next.
+  claim if result is :checked(record, _) and record.severity != :fatal {
+    old @handler == @pc and @interrupted == record.site
+  } else if opcode is 0x31 | 0x32 and old @interrupted is some(site) {
+    @interrupted is none and @pc == if opcode == 0x31 { Int(site) } else { site + 1 }
+  } else {
+    @interrupted == old @interrupted
+  }
+
+  claim if instruction is some(running) and opcode == 0x30 {
+    @handler == running.x
+  } else {
+    @handler == old @handler
+  }
+
+  // Only `out` prints, only `halt` halts, and only a mistake of the program's own crashes it.
+  claim (result is :printed(_)) == (opcode == 0x06)
+  claim if result is :printed(value) {
+    instruction is some(running) and (old @words).get(running.a) == :clean(value)
+  }
+
+  claim (result is :halted) == (opcode == 0x01)
+  claim (result is :crashed(_))
+    == ((instruction is none and result is not :checked(_, _))
+      or (opcode is 0x31 | 0x32 and old @interrupted is none))
 
   // A copy carries poison, any other write leaves a clean word, and no other word changes.
   claim every place: Place {
@@ -132,15 +160,13 @@ pub inline fn Machine.step(edit self) -> Event {
   }
 
   // The program reads a record's four fields and the flag as they are.
-  claim if manual.running(old @words, old @pc) is some(instruction)
-      and opcode is 0x33..=0x36 | 0x38 {
-    @words.get(instruction.a) is :clean(value)
-      and value
-        == if opcode == 0x38 {
-          Int(before.has_lost)
-        } else {
-          visible(before.slots[instruction.x])[opcode - 0x33]
-        }
+  claim if instruction is some(running) and opcode is 0x33..=0x36 {
+    @words.get(running.a) is :clean(value)
+      and value == visible(before.slots[running.x])[opcode - 0x33]
+  }
+
+  claim if instruction is some(running) and opcode == 0x38 {
+    @words.get(running.a) is :clean(value) and value == Int(before.has_lost)
   }
 
   // The words are changed just as `decide` said.
