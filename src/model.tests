@@ -15,8 +15,11 @@ pub data Model {
   output: List<Int> = [],
   cycles: Int = 0,
   ending: Text = "running",
-  history: Map<Int, List<Text>> = Map(),  // what has happened to each damage
+  history: Map<Int, List<Text>> = Map(),     // what has happened to each damage
+  accesses: Map<Int, List<Access>> = Map(),  // the program's, to each word
 }
+
+data Access { cycle: Int, is_write: Bool }
 
 const r0 = 65536
 const modulus = 1 << 32
@@ -53,6 +56,16 @@ pub fn Model.outcome(self, damage: Int) -> Str {
 
   if history.last() == "covered" { return "covered" }
   if history.has("copied") { "discarded" } else { "overwritten" }
+}
+
+// Whether the program's next access to the word, from that cycle on, was to overwrite it.
+pub fn Model.overwrites_unread(self, place: Int, cycle: Int) -> Bool {
+  @accesses.get(place)?.first_where(access => access.cycle >= cycle)?.is_write else false
+}
+
+fn Model.access(edit self, place: Int, is_write: Bool) {
+  access = Access { cycle: @cycles, is_write }
+  @accesses.get_or_insert(place, []).push(access)
 }
 
 fn Model.execute(edit self) {
@@ -157,6 +170,7 @@ fn Model.bounded_operand(edit self, limit: Int, base: Int?, number: Int, cause: 
 }
 
 fn Model.need(edit self, place: Int, cause: Int) -> Int {
+  @access(place, is_write: false)
   damage = @spoiled_by.get(place) else return @values.get(place) else 0
   if @handler is some(handler) and @interrupted is none {
     @log([2, cause, @pc, place])
@@ -182,6 +196,7 @@ fn Model.log(edit self, fields: Fields) {
 }
 
 fn Model.put(edit self, place: Int, value: Int) {
+  @access(place, is_write: true)
   if @spoiled_by.swap_remove(place) is some(damage) { @history[damage].push("erased") }
   @values[place] = value
 }
@@ -192,7 +207,9 @@ fn Model.spoil(edit self, place: Int, damage: Int) {
 }
 
 fn Model.transfer(edit self, from: Int, to: Int) {
+  @access(from, is_write: false)
   damage = @spoiled_by.get(from) else return @put(to, @values.get(from) else 0)
   @history[damage].push("copied")
+  @access(to, is_write: true)
   @spoil(to, damage)
 }

@@ -81,10 +81,14 @@ table ending_name(ending: session.Ending) -> Str {
   :out_of_cycles       => "running"
 }
 
+fn run_model(trial: Trial) -> model.Model {
+  hits = trial.damages.map(damage => (Int(damage.address), Int(damage.cycle)))
+  model.run(trial.program, hits, max_cycles)
+}
+
 fn expect_same_as_model(trial: Trial) -> Observed {
   real = observe(trial.program, trial.damages)
-  hits = trial.damages.map(damage => (Int(damage.address), Int(damage.cycle)))
-  plain = model.run(trial.program, hits, max_cycles)
+  plain = run_model(trial)
   machine = real.finish.machine
   expect real.output == plain.output
   expect ending_name(real.finish.ending) == plain.ending
@@ -151,6 +155,48 @@ test "a run is the same without the damage that was overwritten unread" (seed: u
       expect damaged.finish.machine == healthy.finish.machine
     }
   }
+}
+
+// Adds damage to about half of the words and cycles at which the model says that it will be
+// overwritten unread, on top of the trial's own damage. Returns the run without it, and how much
+// was added.
+fn expect_unread_damage_is_harmless(edit rng: random.Rng) -> (Observed, Size) {
+  trial = draw_trial(edit rng, Op.all)
+  plain = run_model(trial)
+  var unread = List<Damage>()
+  for address in 0..trial.program.size {
+    for cycle in 0..plain.cycles {
+      if plain.overwrites_unread(address, cycle) and rng.below(2) == 0 {
+        unread.push(Damage { address: u16(address), cycle })
+      }
+    }
+  }
+
+  rng.shuffle(edit unread)
+  spared = observe(trial.program, trial.damages)
+  damaged = observe(trial.program, trial.damages + unread)
+  expect_same_run(damaged, spared)
+  expect damaged.finish.machine == spared.finish.machine
+  expect damaged.stories[trial.damages.size..].all(
+    story => story.outcome() is :overwritten | :covered
+  )
+  (spared, unread.size)
+}
+
+test "any amount of damage that's overwritten unread changes nothing" (seed: u64) {
+  var rng = random.new(seed)
+  _ = expect_unread_damage_is_harmless(edit rng)
+}
+
+test "fixed random runs take several such damages at once, beside others that raise checks" {
+  var rng = random.new(2), with_several = 0, with_checks = 0
+  for _ in 0..300 {
+    (spared, added) = expect_unread_damage_is_harmless(edit rng)
+    with_several += Int(added > 1)
+    with_checks += Int(added > 1 and spared.output_before_check is not none)
+  }
+
+  expect with_several >= 100 and with_checks >= 30
 }
 
 fn expect_same_run(a: Observed, b: Observed) {
