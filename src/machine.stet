@@ -274,6 +274,25 @@ fn field_value(slot: Record?, field: Field) -> u32 {
   }
 }
 
+pub data Stepped { machine: Machine, event: Event }
+
+// A claim can't call what edits its argument, so these two do it to a copy. No code calls them.
+pub fn stepped(take machine: Machine) -> Stepped {
+  claim never panics
+
+  var next = machine
+  event = next.step()
+  Stepped { machine: next, event }
+}
+
+pub fn with_damage(take machine: Machine, address: Address, tag: Tag) -> Machine {
+  claim never panics
+
+  var next = machine
+  _ = next.damage(address, tag)
+  next
+}
+
 spec fn is_record_of_check(record: Record, words: Storage, pc: Counter) -> Bool {
   record.severity != :deferred
     and record.cause.code == manual.cause(words, pc)

@@ -2,6 +2,7 @@
 import ./bank { Cause }
 import ./decide { Counter, Mistake }
 import ./machine { Event, Machine, Program }
+import ./plain_run
 import ./storage { Address, Tag, Word, memory_words }
 
 // Cycles count from 0, and damage lands just before its cycle's instruction.
@@ -24,27 +25,77 @@ pub type Ending = halted | machine_check(Cause, Tag) | crashed(Mistake) | out_of
 pub data Finish { ending: Ending, cycles: Cycle, machine: Machine }
 
 pub fn run(program: Program, plan: Plan, observe: fn(Happening)) -> Finish {
+  // It leaves the machine as the plain run does.
+  claim result.machine == plain_run.after(program, plan.damages, result.cycles)
+
+  // It ends at the first cycle that ends a program, or else at the limit.
+  claim every cycle in 0..result.cycles - 1 {
+    ending_of(plain_run.event(program, plan.damages, cycle)) is none
+  }
+
+  claim result.ending == (last_ending(program, plan.damages, result.cycles) else :out_of_cycles)
+  claim result.cycles <= (plan.max_cycles else Int.max_value())
+  claim if result.ending is :out_of_cycles {
+    result.cycles == (plan.max_cycles else Int.max_value())
+  }
+
   var machine = Machine.new(program), cycle: Cycle = 0
   limit = plan.max_cycles else Int.max_value()
   by_cycle =
     List.filled_by(plan.damages.size, index => index).sorted_by(index => plan.damages[index].cycle)
   var landed = 0
+  spec damages = plan.damages
+  prove by_cycle.size == damages.size and every index in by_cycle { 0 <= index < damages.size }
+  prove every index in 0..damages.size { by_cycle.has(index) }
+  prove every i in 0..by_cycle.size {
+    every j in i + 1..by_cycle.size {
+      damages[by_cycle[i]].cycle < damages[by_cycle[j]].cycle
+        or (damages[by_cycle[i]].cycle == damages[by_cycle[j]].cycle and by_cycle[i] < by_cycle[j])
+    }
+  }
+
   while cycle < limit {
+    invariant cycle <= limit and 0 <= landed <= by_cycle.size
+    invariant machine == plain_run.after(program, damages, cycle)
+    invariant every earlier in 0..cycle {
+      ending_of(plain_run.event(program, damages, earlier)) is none
+    }
+
+    invariant every i in 0..by_cycle.size { (i < landed) == (damages[by_cycle[i]].cycle < cycle) }
+
+    spec before = machine
+    spec var passed = 0
     var pause = limit
     while by_cycle.get(landed) is some(index) {
+      invariant pause == limit and 0 <= landed <= by_cycle.size and 0 <= passed <= damages.size
+      invariant machine == plain_run.landed(before, damages, cycle, passed)
+      invariant every i in 0..by_cycle.size {
+        (i < landed)
+          == (damages[by_cycle[i]].cycle < cycle
+            or (damages[by_cycle[i]].cycle == cycle and by_cycle[i] < passed))
+      }
+
       damage = plan.damages[index]
       if damage.cycle > cycle {
         pause = min(damage.cycle, limit)
         break
       }
 
+      proof plain_run.nothing_lands(before, damages, cycle, passed, index)
+      spec passed = index + 1
       tag = Tag(u32(index))
       observe(:damaged(tag, damage, machine.damage(damage.address, tag)))
       landed += 1
     }
 
-    step =
-      run_until_event(edit machine, cycle, if plan.shows_quiet_cycles { cycle + 1 } else { pause })
+    proof plain_run.nothing_lands(before, damages, cycle, passed, damages.size)
+    step = run_until_event(
+      edit machine,
+      cycle,
+      if plan.shows_quiet_cycles { cycle + 1 } else { pause },
+      proof_only(program),
+      proof_only(damages),
+    )
     cycle = step.cycle + 1
     if plan.shows_quiet_cycles or step.event is not :quiet { observe(:ran(step)) }
     if ending_of(step.event) is some(ending) { return Finish { ending, cycles: cycle, machine } }
@@ -55,25 +106,52 @@ pub fn run(program: Program, plan: Plan, observe: fn(Happening)) -> Finish {
 
 // This is the hot loop. It returns the first step that isn't quiet, or else the last before
 // `pause`.
-fn run_until_event(edit machine: Machine, start: Cycle, pause: Cycle) -> Step {
+fn run_until_event(
+  edit machine: Machine,
+  start: Cycle,
+  pause: Cycle,
+  program: ProofOnly<Program>,
+  damages: ProofOnly<List<Damage>>,
+) -> Step {
   require start < pause
+  proved require machine == plain_run.during(program, damages, start)
+  proved require every damage in damages { not start < damage.cycle < pause }
+  claim start <= result.cycle < pause
+  claim machine == plain_run.after(program, damages, result.cycle + 1)
+  claim result.event == plain_run.event(program, damages, result.cycle)
+  claim every cycle in start..result.cycle { plain_run.event(program, damages, cycle) is :quiet }
 
   var cycle = start
   loop {
+    invariant start <= cycle < pause and machine == plain_run.during(program, damages, cycle)
+    invariant every earlier in start..cycle { plain_run.event(program, damages, earlier) is :quiet }
+
     // The instruction is noted first, since it may overwrite itself.
     pc = machine.pc
     fetched = if pc < memory_words { some(machine.words.get(pc)) } else { none }
     event = machine.step()
     if event is not :quiet or cycle + 1 == pause { return Step { cycle, pc, fetched, event } }
     cycle += 1
+    proof plain_run.nothing_lands(machine, damages, cycle, 0, damages.size)
   }
 }
 
 fn ending_of(event: Event) -> Ending? {
+  // Only a fatal machine check, a halt or a crash ends a run, and each is told as what it is.
+  claim (result is some(:machine_check(_, _)))
+    == (event is :checked(record, _) and record.severity == :fatal)
+  claim (result == :halted) == (event is :halted)
+  claim (result is some(:crashed(_))) == (event is :crashed(_))
+  claim result != :out_of_cycles
+
   match event {
     :halted => :halted
     :crashed(mistake) => :crashed(mistake)
     :checked(record, _) if record.severity == :fatal => :machine_check(record.cause, record.tag)
     :checked(_, _) | :quiet | :printed(_) | :erased(_, _) | :copied(_) => none
   }
+}
+
+spec fn last_ending(program: Program, damages: [Damage], cycles: Int) -> Ending? {
+  if cycles <= 0 { none } else { ending_of(plain_run.event(program, damages, cycles - 1)) }
 }

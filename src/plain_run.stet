@@ -1,0 +1,40 @@
+// A run as the claims see it: one cycle at a time, with no sorting, no hot loop and no end.
+import ./machine { Event, Machine, Program }
+import ./session { Damage }
+import ./storage { Address, Tag }
+
+// The machine after that many cycles.
+pub spec fn after(program: Program, damages: [Damage], cycles: Int) -> Machine {
+  decreases cycles
+
+  if cycles <= 0 { return Machine.new(program) }
+  machine.stepped(
+    landed(after(program, damages, cycles - 1), damages, cycles - 1, damages.size)
+  ).machine
+}
+
+// The machine that a cycle's instruction meets, once that cycle's damage has landed.
+pub spec fn during(program: Program, damages: [Damage], cycle: Int) -> Machine {
+  landed(after(program, damages, cycle), damages, cycle, damages.size)
+}
+
+pub spec fn event(program: Program, damages: [Damage], cycle: Int) -> Event {
+  machine.stepped(during(program, damages, cycle)).event
+}
+
+// Lands those of the first `count` damages that are due in the cycle, in order.
+pub spec fn landed(before: Machine, damages: [Damage], cycle: Int, count: Int) -> Machine {
+  decreases count
+
+  if count <= 0 or count > damages.size { return before }
+  earlier = landed(before, damages, cycle, count - 1)
+  damage = damages[count - 1]
+  if damage.cycle != cycle { return earlier }
+  machine.with_damage(earlier, damage.address, Tag(u32((count - 1) % 0x1_0000_0000)))
+}
+
+pub proof fn nothing_lands(before: Machine, damages: [Damage], cycle: Int, from: Int, to: Int) {
+  require 0 <= from <= to <= damages.size
+  require every index in from..to { damages[index].cycle != cycle }
+  claim landed(before, damages, cycle, to) == landed(before, damages, cycle, from)
+}
