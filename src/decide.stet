@@ -96,9 +96,21 @@ pub proof fn poison_decides_nothing(damaged: Storage, healthy: Storage, pc: Coun
     or decide(damaged, pc) == decide(healthy, pc)
 }
 
-// If the same words are poisoned, even the alarm is the same, but for its tag.
+// Whether the word is poison in both, or else has the same value.
+pub spec fn holds_alike(first: Storage, second: Storage, place: Place) -> Bool {
+  if first.get(place) is :poison(_) {
+    second.get(place) is :poison(_)
+  } else {
+    first.get(place) == second.get(place)
+  }
+}
+
+// If the words that the instruction depends on are alike, even the alarm is the same, but for its
+// tag.
 pub proof fn tags_decide_nothing(first: Storage, second: Storage, pc: Counter) {
-  require agrees_where_clean(first, second), agrees_where_clean(second, first)
+  require every place: Place {
+    if depends_on(first, pc, place) { holds_alike(first, second, place) }
+  }
 
   claim if decide(first, pc) is :fault(:poison(cause, place, _)) {
     decide(second, pc) is :fault(:poison(other_cause, other_place, _))

@@ -2,7 +2,7 @@
 part twins
 
 import ./bank { Bank, Cause, Logged, Record, level, slot_count, visible }
-import ./decide { Action, Counter, Field, Mistake, agrees_where_clean }
+import ./decide { Action, Counter, Field, Mistake, agrees_where_clean, holds_alike }
 import ./manual { depends_on }
 import ./storage { Address, Place, Storage, Tag, Word, memory_words, register }
 

@@ -72,6 +72,11 @@ pub spec fn source(words: Storage, pc: Int) -> Int? {
   }
 }
 
+// An instruction reads what it depends on, and what it copies.
+pub spec fn reads(words: Storage, pc: Int, place: Place) -> Bool {
+  depends_on(words, pc, place) or source(words, pc) == place
+}
+
 // The word that an instruction writes.
 pub spec fn target(words: Storage, pc: Int) -> Int? {
   instruction = running(words, pc) else return none

@@ -1,7 +1,7 @@
 // A run as the claims see it: one cycle at a time, with no sorting, no hot loop and no end.
 import ./machine { Event, Machine, Program }
 import ./session { Damage }
-import ./storage { Address, Tag }
+import ./storage { Place, Tag }
 
 // The machine after that many cycles.
 pub spec fn after(program: Program, damages: [Damage], cycles: Int) -> Machine {
@@ -37,4 +37,25 @@ pub proof fn nothing_lands(before: Machine, damages: [Damage], cycle: Int, from:
   require 0 <= from <= to <= damages.size
   require every index in from..to { damages[index].cycle != cycle }
   claim landed(before, damages, cycle, to) == landed(before, damages, cycle, from)
+}
+
+// A cycle's damage poisons the words that it names, and changes nothing else.
+pub proof fn landing_poisons(before: Machine, damages: [Damage], cycle: Int, count: Int) {
+  require 0 <= count <= damages.size
+
+  spec now = landed(before, damages, cycle, count)
+  claim machine.has_same_control(now, before) and now.errors == before.errors
+  claim every place: Place {
+    if any index in 0..count {
+      damages[index].address == place and damages[index].cycle == cycle
+    } {
+      now.words.get(place) is :poison(_)
+    } else {
+      now.words.get(place) == before.words.get(place)
+    }
+  }
+
+  decreases count
+
+  if count > 0 { landing_poisons(before, damages, cycle, count - 1) }
 }

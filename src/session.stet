@@ -1,9 +1,12 @@
 // One run of a program, with words damaged at chosen cycles.
+part whole_runs
+
 import ./bank { Cause }
 import ./decide { Counter, Mistake }
 import ./machine { Event, Machine, Program }
+import ./manual
 import ./plain_run
-import ./storage { Address, Tag, Word, memory_words }
+import ./storage { Address, Place, Tag, Word, memory_words }
 
 // Cycles count from 0, and damage lands just before its cycle's instruction.
 pub type Cycle = Int where it >= 0

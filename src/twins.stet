@@ -38,6 +38,51 @@ pub fn hides_numbers(edit first: Machine, edit second: Machine) -> ProofOnly<Boo
   proof_only(differs_only_in_tags(first, second) and looks_alike(first_event, second_event))
 }
 
+// Poison that the instruction doesn't read makes no difference to the cycle, and is gone if the
+// instruction overwrites it.
+pub proof fn unread_poison_decides_nothing(damaged: Machine, spared: Machine) {
+  require has_same_control(damaged, spared), reads_alike(damaged.errors, spared.errors)
+  require every place: Place {
+    holds_alike(damaged.words, spared.words, place)
+      or (damaged.words.get(place) is :poison(_)
+        and not manual.reads(damaged.words, damaged.pc, place))
+  }
+
+  spec first = stepped(damaged)
+  spec second = stepped(spared)
+  claim looks_alike(first.event, second.event)
+  claim has_same_control(first.machine, second.machine)
+  claim reads_alike(first.machine.errors, second.machine.errors)
+  claim every place: Place {
+    if holds_alike(damaged.words, spared.words, place)
+        or manual.target(damaged.words, damaged.pc) == place {
+      holds_alike(first.machine.words, second.machine.words, place)
+    } else {
+      first.machine.words.get(place) is :poison(_)
+    }
+  }
+
+  decide.tags_decide_nothing(damaged.words, spared.words, damaged.pc)
+  prove manual.running(damaged.words, damaged.pc) == manual.running(spared.words, spared.pc)
+  prove if manual.source(damaged.words, damaged.pc) is some(from) {
+    holds_alike(damaged.words, spared.words, from)
+  }
+
+  action = decide.decide(damaged.words, damaged.pc)
+  prove looks_alike(first.event, second.event) by { cases action }
+  prove has_same_control(first.machine, second.machine) by { cases action }
+  prove every slot in 0..slot_count {
+    level(damaged.errors.slots[slot]) == level(spared.errors.slots[slot])
+  }
+
+  prove reads_alike(first.machine.errors, second.machine.errors) by { cases action }
+  prove if manual.target(damaged.words, damaged.pc) is some(to) {
+    holds_alike(first.machine.words, second.machine.words, to)
+  } by {
+    cases action
+  }
+}
+
 spec fn is_twin(damaged: Machine, healthy: Machine) -> Bool {
   agrees_where_clean(damaged.words, healthy.words) and has_same_control(damaged, healthy)
 }
@@ -49,18 +94,18 @@ spec fn differs_only_in_tags(first: Machine, second: Machine) -> Bool {
     and reads_alike(first.errors, second.errors)
 }
 
-spec fn has_same_control(first: Machine, second: Machine) -> Bool {
+pub spec fn has_same_control(first: Machine, second: Machine) -> Bool {
   first.pc == second.pc
     and first.handler == second.handler
     and first.interrupted == second.interrupted
 }
 
-spec fn reads_alike(first: Bank, second: Bank) -> Bool {
+pub spec fn reads_alike(first: Bank, second: Bank) -> Bool {
   first.has_lost == second.has_lost
     and every slot in 0..slot_count { visible(first.slots[slot]) == visible(second.slots[slot]) }
 }
 
-spec fn looks_alike(first: Event, second: Event) -> Bool {
+pub spec fn looks_alike(first: Event, second: Event) -> Bool {
   if first is :checked(record, _) {
     second is :checked(other, _) and visible(record) == visible(other)
   } else {

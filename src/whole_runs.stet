@@ -1,0 +1,112 @@
+// Rules that compare two whole runs of one program. Nothing calls these functions.
+part of session
+
+// The harm: damage that the program never reads stops it, or changes it. If each damage that
+// `fewer` lacks is overwritten before it's read, or else is never read, the two runs go alike,
+// cycle for cycle.
+pub fn unread_damage_changes_nothing(
+  program: Program,
+  plan: Plan,
+  fewer: List<Damage>,
+) -> ProofOnly<Bool> {
+  proved require every damage in fewer { plan.damages.has(damage) }
+  claim result
+
+  damaged = run(program, plan, _ => {})
+  spared = run(program, Plan { ..plan, damages: fewer }, _ => {})
+  spec is_harmless = only_adds_unread(program, plan.damages, fewer, damaged.cycles)
+  prove if is_harmless {
+    every cycle in 0..damaged.cycles { goes_alike(program, plan.damages, fewer, cycle) }
+  } by {
+    stays_alike(program, plan.damages, fewer, damaged.cycles, damaged.cycles)
+  }
+
+  proof_only(
+    not is_harmless
+      or (damaged.cycles == spared.cycles
+        and ends_alike(damaged.ending, spared.ending)
+        and every cycle in 0..damaged.cycles { goes_alike(program, plan.damages, fewer, cycle) })
+  )
+}
+
+spec fn only_adds_unread(program: Program, damages: [Damage], fewer: [Damage], end: Int) -> Bool {
+  every damage in damages {
+    fewer.has(damage) or goes_unread(program, damages, damage.address, damage.cycle, end)
+  }
+}
+
+// Whether the word is overwritten, or the run reaches `end`, before any instruction reads the word.
+spec fn goes_unread(
+  program: Program,
+  damages: [Damage],
+  place: Place,
+  cycle: Int,
+  end: Int,
+) -> Bool {
+  decreases end - cycle
+
+  if cycle >= end { return true }
+  now = plain_run.during(program, damages, cycle)
+  if manual.reads(now.words, now.pc, place) { return false }
+  manual.target(now.words, now.pc) == place or goes_unread(program, damages, place, cycle + 1, end)
+}
+
+spec fn goes_alike(program: Program, damages: [Damage], others: [Damage], cycle: Int) -> Bool {
+  machine.looks_alike(
+    plain_run.event(program, damages, cycle),
+    plain_run.event(program, others, cycle),
+  )
+}
+
+// The two lists number their damages differently.
+spec fn ends_alike(first: Ending, second: Ending) -> Bool {
+  if first is :machine_check(cause, _) {
+    second is :machine_check(other, _) and cause == other
+  } else {
+    first == second
+  }
+}
+
+spec fn differs_in_unread(
+  program: Program,
+  damages: [Damage],
+  damaged: Machine,
+  spared: Machine,
+  cycle: Int,
+  end: Int,
+) -> Bool {
+  machine.has_same_control(damaged, spared)
+    and machine.reads_alike(damaged.errors, spared.errors)
+    and every place: Place {
+      decide.holds_alike(damaged.words, spared.words, place)
+        or (damaged.words.get(place) is :poison(_)
+          and goes_unread(program, damages, place, cycle, end))
+    }
+}
+
+proof fn stays_alike(program: Program, damages: [Damage], fewer: [Damage], cycles: Int, end: Int) {
+  require 0 <= cycles <= end
+  require every damage in fewer { damages.has(damage) }
+  require only_adds_unread(program, damages, fewer, end)
+  claim differs_in_unread(
+    program,
+    damages,
+    plain_run.after(program, damages, cycles),
+    plain_run.after(program, fewer, cycles),
+    cycles,
+    end,
+  )
+  claim every cycle in 0..cycles { goes_alike(program, damages, fewer, cycle) }
+  decreases cycles
+
+  if cycles > 0 {
+    last = cycles - 1
+    stays_alike(program, damages, fewer, last, end)
+    damaged = plain_run.during(program, damages, last)
+    spared = plain_run.during(program, fewer, last)
+    plain_run.landing_poisons(plain_run.after(program, damages, last), damages, last, damages.size)
+    plain_run.landing_poisons(plain_run.after(program, fewer, last), fewer, last, fewer.size)
+    prove differs_in_unread(program, damages, damaged, spared, last, end)
+    machine.unread_poison_decides_nothing(damaged, spared)
+  }
+}
