@@ -1,41 +1,30 @@
-// Rules that compare two machines. Nothing calls these functions. Each takes a cycle on both
-// machines, so that the prover can compare them.
+// Rules that compare a cycle on two machines.
 part of machine
 
 // The harm: a damaged machine strays from an undamaged one with no alarm. Each starts and ends the
 // cycle alike, unless there's a machine check, or the program reads error registers that differ.
-pub fn keeps_step(edit damaged: Machine, edit healthy: Machine) -> ProofOnly<Bool> {
-  proved require is_twin(damaged, healthy)
-  claim result
+pub proof fn keeps_step(damaged: Machine, healthy: Machine) {
+  require is_twin(damaged, healthy)
 
-  spec learns_of_damage = manual.opcode(damaged.words, damaged.pc) is 0x33..=0x36 | 0x38
-    and not reads_alike(damaged.errors, healthy.errors)
-  proof decide.poison_decides_nothing(damaged.words, healthy.words, damaged.pc)
-  seen = damaged.step()
-  expected = healthy.step()
-  proof_only(
-    seen is :checked(_, _)
-      or learns_of_damage
-      or (is_twin(damaged, healthy) and outward(seen) == outward(expected))
-  )
+  spec seen = stepped(damaged)
+  spec expected = stepped(healthy)
+  claim seen.event is :checked(_, _)
+    or learns_of_damage(damaged, healthy)
+    or (is_twin(seen.machine, expected.machine) and outward(seen.event) == outward(expected.event))
+
+  decide.poison_decides_nothing(damaged.words, healthy.words, damaged.pc)
 }
 
 // The harm: a program gets at a poisoned word's own bits, which hold its damage's number. Two
 // machines that differ only in those numbers still do after any cycle, even a machine check or a
 // read of the error registers.
-pub fn hides_numbers(edit first: Machine, edit second: Machine) -> ProofOnly<Bool> {
-  proved require differs_only_in_tags(first, second)
-  claim result
+pub proof fn hides_numbers(first: Machine, second: Machine) {
+  require differs_only_in_tags(first, second)
 
-  proof decide.tags_decide_nothing(first.words, second.words, first.pc)
-  first_event = first.step()
-  second_event = second.step()
-  prove looks_alike(first_event, second_event)
-  prove has_same_control(first, second)
-  prove reads_alike(first.errors, second.errors)
-  prove agrees_where_clean(first.words, second.words)
-  prove agrees_where_clean(second.words, first.words)
-  proof_only(differs_only_in_tags(first, second) and looks_alike(first_event, second_event))
+  claim differs_only_in_tags(stepped(first).machine, stepped(second).machine)
+  claim looks_alike(stepped(first).event, stepped(second).event)
+
+  unread_poison_decides_nothing(first, second)
 }
 
 // Poison that the instruction doesn't read makes no difference to the cycle, and is gone if the
@@ -83,7 +72,12 @@ pub proof fn unread_poison_decides_nothing(damaged: Machine, spared: Machine) {
   }
 }
 
-spec fn is_twin(damaged: Machine, healthy: Machine) -> Bool {
+pub spec fn learns_of_damage(damaged: Machine, healthy: Machine) -> Bool {
+  manual.opcode(damaged.words, damaged.pc) is 0x33..=0x36 | 0x38
+    and not reads_alike(damaged.errors, healthy.errors)
+}
+
+pub spec fn is_twin(damaged: Machine, healthy: Machine) -> Bool {
   agrees_where_clean(damaged.words, healthy.words) and has_same_control(damaged, healthy)
 }
 

@@ -29,6 +29,75 @@ pub fn unread_damage_changes_nothing(
   )
 }
 
+// The harm: a machine check stops a program although nothing read any damage.
+pub fn unread_damage_raises_no_check(program: Program, plan: Plan) -> ProofOnly<Bool> {
+  claim result
+
+  finish = run(program, plan, _ => {})
+  spec is_harmless = only_adds_unread(program, plan.damages, [], finish.cycles)
+  prove if is_harmless {
+    every cycle in 0..finish.cycles {
+      plain_run.event(program, plan.damages, cycle) is not :checked(_, _)
+    }
+  } by {
+    stays_alike(program, plan.damages, [], finish.cycles, finish.cycles)
+    stays_clean(program, finish.cycles)
+  }
+
+  proof_only(
+    not is_harmless
+      or (finish.ending is not :machine_check(_, _) and every cycle in 0..finish.cycles {
+        plain_run.event(program, plan.damages, cycle) is not :checked(_, _)
+      })
+  )
+}
+
+// The harm: damage silently changes what a program prints, or where it goes. For as long as the
+// program is told of no damage, each cycle goes as it does in the undamaged run.
+pub proof fn silent_damage_changes_nothing(program: Program, damages: [Damage], cycles: Int) {
+  require cycles >= 0
+  require every cycle in 0..cycles { not is_told(program, damages, cycle) }
+  claim every cycle in 0..cycles { goes_alike(program, damages, [], cycle) }
+  claim machine.is_twin(
+    plain_run.after(program, damages, cycles),
+    plain_run.after(program, [], cycles),
+  )
+  decreases cycles
+
+  if cycles > 0 {
+    last = cycles - 1
+    silent_damage_changes_nothing(program, damages, last)
+    plain_run.landing_poisons(plain_run.after(program, damages, last), damages, last, damages.size)
+    machine.keeps_step(
+      plain_run.during(program, damages, last),
+      plain_run.during(program, [], last),
+    )
+  }
+}
+
+// A program is told of damage by a machine check, or by reading error registers that differ from
+// the undamaged run's.
+spec fn is_told(program: Program, damages: [Damage], cycle: Int) -> Bool {
+  plain_run.event(program, damages, cycle) is :checked(_, _)
+    or machine.learns_of_damage(
+      plain_run.during(program, damages, cycle),
+      plain_run.during(program, [], cycle),
+    )
+}
+
+// Poison comes from nowhere but damage.
+proof fn stays_clean(program: Program, cycles: Int) {
+  require cycles >= 0
+  claim every place: Place {
+    plain_run.after(program, [], cycles).words.get(place) is :clean(_)
+  }
+
+  claim every cycle in 0..cycles { plain_run.event(program, [], cycle) is not :checked(_, _) }
+  decreases cycles
+
+  if cycles > 0 { stays_clean(program, cycles - 1) }
+}
+
 spec fn only_adds_unread(program: Program, damages: [Damage], fewer: [Damage], end: Int) -> Bool {
   every damage in damages {
     fewer.has(damage) or goes_unread(program, damages, damage.address, damage.cycle, end)
