@@ -16,6 +16,8 @@ pub data Model {
   cycles: Int = 0,
   ending: Text = "running",
   history: Map<Int, List<Text>> = Map(),     // what has happened to each damage
+  diaries: Map<Int, List<Text>> = Map(),     // the same, with each event's cycle and places
+  blamed: List<Int> = [0, 0, 0, 0],          // the damage that each slot's record is about
   accesses: Map<Int, List<Access>> = Map(),  // the program's, to each word
 }
 
@@ -34,6 +36,7 @@ pub fn run(program: [u32], hits: [(Int, Int)], max_cycles: Int) -> Model {
     for damage, (address, cycle) in hits {
       if cycle == model.cycles {
         model.history[damage] = []
+        model.note(damage, "landed {address}")
         model.spoil(address, damage)
       }
     }
@@ -63,6 +66,11 @@ pub fn Model.overwrites_unread(self, place: Int, cycle: Int) -> Bool {
   @accesses.get(place)?.first_where(access => access.cycle >= cycle)?.is_write else false
 }
 
+fn Model.note(edit self, damage: Int, what: Str) {
+  entry = "{@cycles}: {what}"
+  @diaries.get_or_insert(damage, []).push(entry)
+}
+
 fn Model.access(edit self, place: Int, is_write: Bool) {
   access = Access { cycle: @cycles, is_write }
   @accesses.get_or_insert(place, []).push(access)
@@ -87,7 +95,7 @@ fn Model.execute(edit self) {
     0x03 => @transfer(b, a)
     0x04 => {
       address = @bounded_operand(65536, base, number, 3)
-      if @spoiled_by.has(address) { @log([1, 1, @pc, address]) }
+      if @spoiled_by.get(address) is some(damage) { @log([1, 1, @pc, address], damage) }
       @transfer(address, a)
     }
     0x05 => {
@@ -172,24 +180,27 @@ fn Model.bounded_operand(edit self, limit: Int, base: Int?, number: Int, cause: 
 fn Model.need(edit self, place: Int, cause: Int) -> Int {
   @access(place, is_write: false)
   damage = @spoiled_by.get(place) else return @values.get(place) else 0
+  @note(damage, "used {place}")
   if @handler is some(handler) and @interrupted is none {
-    @log([2, cause, @pc, place])
+    @log([2, cause, @pc, place], damage)
     @history[damage].push("handled")
     @interrupted = @pc
     @pc = handler
     fail Abandoned {}
   }
 
-  @log([3, cause, @pc, place])
+  @log([3, cause, @pc, place], damage)
   @history[damage].push("fatal")
   @stop("machine check")
 }
 
-fn Model.log(edit self, fields: Fields) {
+fn Model.log(edit self, fields: Fields, damage: Int) {
   if @slots.all(slot => slot[0] > 0) { @has_lost = true }
   for severity in 0..fields[0] {
     if @slots.find_where(slot => slot[0] == severity) is some(slot) {
+      if severity > 0 { @note(@blamed[slot], "record replaced by {damage}") }
       @slots[slot] = fields
+      @blamed[slot] = damage
       return
     }
   }
@@ -197,12 +208,20 @@ fn Model.log(edit self, fields: Fields) {
 
 fn Model.put(edit self, place: Int, value: Int) {
   @access(place, is_write: true)
-  if @spoiled_by.swap_remove(place) is some(damage) { @history[damage].push("erased") }
+  if @spoiled_by.swap_remove(place) is some(damage) {
+    @history[damage].push("erased")
+    @note(damage, "erased {place}")
+  }
+
   @values[place] = value
 }
 
 fn Model.spoil(edit self, place: Int, damage: Int) {
-  if @spoiled_by.get(place) is some(earlier) { @history[earlier].push("covered") }
+  if @spoiled_by.get(place) is some(earlier) {
+    @history[earlier].push("covered")
+    if earlier != damage { @note(earlier, "covered {place} by {damage}") }
+  }
+
   @spoiled_by[place] = damage
 }
 
@@ -210,6 +229,7 @@ fn Model.transfer(edit self, from: Int, to: Int) {
   @access(from, is_write: false)
   damage = @spoiled_by.get(from) else return @put(to, @values.get(from) else 0)
   @history[damage].push("copied")
+  @note(damage, "copied {from} {to}")
   @access(to, is_write: true)
   @spoil(to, damage)
 }

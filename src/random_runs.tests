@@ -4,7 +4,7 @@ import ./isa { Instruction, Op }
 import ./machine { Program }
 import ./model
 import ./session { Damage, Finish, Plan }
-import ./stories { Outcome, Stories, Story }
+import ./stories { Entry, Outcome, Stories, Story }
 
 const code_size = 24
 const data_size = 6
@@ -93,10 +93,13 @@ fn expect_same_as_model(trial: Trial) -> Observed {
   expect real.output == plain.output
   expect ending_name(real.finish.ending) == plain.ending
   expect real.finish.cycles == plain.cycles and machine.pc == plain.pc
+  expect machine.handler.map(at => Int(at)) == plain.handler
+  expect machine.interrupted.map(at => Int(at)) == plain.interrupted
   expect machine.errors.has_lost == plain.has_lost
   for slot, held in machine.errors.slots {
     fields = held.map(r => [Int(r.severity.level), Int(r.cause.code), Int(r.site), Int(r.place)])
     expect (fields else [0; 4]) == plain.slots[slot]
+    if held is some(record) { expect Int(u32(record.tag)) == plain.blamed[slot] }
   }
 
   for place, value in plain.values {
@@ -107,9 +110,31 @@ fn expect_same_as_model(trial: Trial) -> Observed {
     expect story.outcome().name == plain.outcome(damage)
     expect story.remaining
       == plain.spoiled_by.keys().filter(at => plain.spoiled_by[at] == damage).sorted()
+    expect_same_diary(story, plain.diaries.get(damage) else [])
   }
 
   real
+}
+
+// A story has the first 8 events and the last 4, and counts the rest.
+fn expect_same_diary(story: Story, diary: [Text]) {
+  later = diary[min(8, diary.size)..]
+  expect story.opening.map(entry => diary_line(entry)) == diary.first_items(8)
+  expect story.closing.map(entry => diary_line(entry)) == later.last_items(4)
+  expect story.omitted == max(later.size - 4, 0)
+}
+
+fn diary_line(entry: Entry) -> Text {
+  what = match entry.incident {
+    :landed(place) => "landed {place}"
+    :copied(from, to, _) => "copied {from} {to}"
+    :erased(place) => "erased {place}"
+    :covered(place, tag) => "covered {place} by {u32(tag)}"
+    :used(record, _) => "used {record.place}"
+    :record_replaced(tag) => "record replaced by {u32(tag)}"
+  }
+
+  "{entry.cycle}: {what}"
 }
 
 test "a run agrees with the model" (seed: u64) {
