@@ -1,4 +1,7 @@
+import random
 import server/scenarios { CommandResult, read_file, read_file_bytes, run_command, write_file }
+import ./isa { Op }
+import ./random_runs
 
 const print_source = "load r1, [value]\nout r1\nhalt\nvalue: word 42\n"
 
@@ -194,5 +197,84 @@ test "a trace shows an instruction as it was fetched" with scenarios {
       == ["cycle 0     0: store r0, [0]", "cycle 1     1: jump 0", "cycle 2     0: word 0x00000000"]
     expect run_source("jump end\nspace 65534\nend: set r0, 0".bytes, "--trace").stdout.lines()[2]
       == "cycle 2     65536: (no such word)"
+  })
+}
+
+test "the command prints the model's output and outcomes, with or without a trace" with scenarios {
+  with_tool(() => {
+    var rng = random.new(3)
+    for _ in 0..150 {
+      trial = random_runs.draw_trial(edit rng, Op.all)
+      plain = random_runs.run_model(trial)
+      names = trial.damages.map(damage => "{damage.address}@{damage.cycle}")
+      write_file("trial.bin", image.encode(trial.program))
+      options = names.map(name => " -d {name}").join("")
+      command = "run trial.bin --max-cycles {random_runs.max_cycles}{options}"
+      result = run_command(command)
+      expect ["halted", "machine check", "", "crashed", "running"][result.exit_code] == plain.ending
+      expect result.stdout.starts_with(plain.output.map(value => "{value}\n").join("") + "\n")
+      for index, name in names {
+        outcome = plain.outcome(index).replace("_", " ")
+        expect result.stdout.contains("\nDamage {index + 1} ({name}): {outcome}. ")
+      }
+
+      expect result.stdout.contains("the lost flag is SET") == plain.has_lost
+
+      traced = run_command("{command} --trace")
+      expect traced.exit_code == result.exit_code
+      expect traced.stdout.lines().filter(line => not line.starts_with("cycle "))
+        == result.stdout.lines()
+    }
+  })
+}
+
+test "the report names each use of poison, and each mistake" with scenarios {
+  (source, ending) = each(
+    (
+      "load r1, [50]\nadd r2, r1",
+      "A machine check stopped the program after 2 cycles: arithmetic depended on damage 1.",
+    ),
+    (
+      "load r1, [50]\nload r2, [r1]",
+      "A machine check stopped the program after 2 cycles: an address depended on damage 1.",
+    ),
+    (
+      "load r1, [50]\njz r1, 0",
+      "A machine check stopped the program after 2 cycles: a branch depended on damage 1.",
+    ),
+    (
+      "jump 50",
+      "A machine check stopped the program after 2 cycles: an instruction fetch depended on damage 1.",
+    ),
+    (
+      "set r1, 1\njump r1+65535",
+      "The program crashed at address 1 after 2 cycles: there's no address 65536.",
+    ),
+    ("clear 4", "The program crashed at address 0 after 1 cycle: there's no error slot 4."),
+    ("retry", "The program crashed at address 0 after 1 cycle: there's no handler to return from."),
+  )
+  with_tool(() => {
+    expect run_source(source.bytes, "-d 50@0").stdout.lines()[..2] == ["", ending]
+  })
+}
+
+test "a handler can't print a damage's number" with scenarios {
+  source = """
+    handler h
+    load r1, [50]
+    out r1
+    h: severity r2, 0
+    out r2
+    cause r2, 0
+    out r2
+    site r2, 0
+    out r2
+    place r2, 0
+    out r2
+    halt
+    """
+  with_tool(() => {
+    others = " -d 60@0".repeat(each(0, 7))
+    expect run_source(source.bytes, "{others} -d 50@0".trim()).stdout.starts_with("1\n1\n1\n50\n\n")
   })
 }

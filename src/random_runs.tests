@@ -8,12 +8,12 @@ import ./stories { Entry, Outcome, Stories, Story }
 
 const code_size = 24
 const data_size = 6
-const max_cycles = 80
+pub const max_cycles = 80
 
 // These are drawn more often, so that poison gets around and the error registers fill up.
 const copies: List<Op> = [:load, :load, :load, :store, :store, :move, :set]
 
-data Trial { program: Program, damages: List<Damage> }
+pub data Trial { program: Program, damages: List<Damage> }
 
 data Observed {
   output: List<Int>,
@@ -23,7 +23,7 @@ data Observed {
 }
 
 // There are few registers and words, so that instructions and damages often meet.
-fn draw_trial(edit rng: random.Rng, ops: [Op]) -> Trial {
+pub fn draw_trial(edit rng: random.Rng, ops: [Op]) -> Trial {
   var program = List<u32>()
   if rng.below(4) > 0 {
     program.push(Instruction { op: :handler, number: code_size - 4 }.encode())
@@ -81,7 +81,7 @@ table ending_name(ending: session.Ending) -> Str {
   :out_of_cycles       => "running"
 }
 
-fn run_model(trial: Trial) -> model.Model {
+pub fn run_model(trial: Trial) -> model.Model {
   hits = trial.damages.map(damage => (Int(damage.address), Int(damage.cycle)))
   model.run(trial.program, hits, max_cycles)
 }
