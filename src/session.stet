@@ -48,8 +48,8 @@ pub fn run(program: Program, plan: Plan, observe: fn(Happening)) -> Finish {
     List.filled_by(plan.damages.size, index => index).sorted_by(index => plan.damages[index].cycle)
   var landed = 0
   spec damages = plan.damages
-  prove by_cycle.size == damages.size and every index in by_cycle { 0 <= index < damages.size }
-  prove every index in 0..damages.size { by_cycle.has(index) }
+
+  // The sort is stable, so the damages of one cycle stay in the plan's order.
   prove every i in 0..by_cycle.size {
     every j in i + 1..by_cycle.size {
       damages[by_cycle[i]].cycle < damages[by_cycle[j]].cycle
@@ -58,14 +58,16 @@ pub fn run(program: Program, plan: Plan, observe: fn(Happening)) -> Finish {
   }
 
   while cycle < limit {
-    invariant cycle <= limit and 0 <= landed <= by_cycle.size
+    // The machine is where the plain run has it.
     invariant machine == plain_run.after(program, damages, cycle)
+
+    // Just the damages of earlier cycles have landed.
+    invariant every i in 0..by_cycle.size { (i < landed) == (damages[by_cycle[i]].cycle < cycle) }
     invariant every earlier in 0..cycle {
       ending_of(plain_run.event(program, damages, earlier)) is none
     }
 
-    invariant every i in 0..by_cycle.size { (i < landed) == (damages[by_cycle[i]].cycle < cycle) }
-
+    // The plain run has gone through `passed` of the plan's damages, looking for this cycle's.
     spec before = machine
     spec var passed = 0
     var pause = limit
@@ -108,7 +110,7 @@ pub fn run(program: Program, plan: Plan, observe: fn(Happening)) -> Finish {
 }
 
 // This is the hot loop. It returns the first step that isn't quiet, or else the last before
-// `pause`.
+// `pause`. The program and the damages are only there for the claims, and cost nothing.
 fn run_until_event(
   edit machine: Machine,
   start: Cycle,
@@ -127,7 +129,6 @@ fn run_until_event(
   var cycle = start
   loop {
     invariant start <= cycle < pause and machine == plain_run.during(program, damages, cycle)
-    invariant every earlier in start..cycle { plain_run.event(program, damages, earlier) is :quiet }
 
     // The instruction is noted first, since it may overwrite itself.
     pc = machine.pc

@@ -57,18 +57,9 @@ pub proof fn unread_poison_decides_nothing(damaged: Machine, spared: Machine) {
     holds_alike(damaged.words, spared.words, from)
   }
 
-  action = decide.decide(damaged.words, damaged.pc)
-  prove looks_alike(first.event, second.event) by { cases action }
-  prove has_same_control(first.machine, second.machine) by { cases action }
+  // Both machines choose the same slot for a record.
   prove every slot in 0..slot_count {
     level(damaged.errors.slots[slot]) == level(spared.errors.slots[slot])
-  }
-
-  prove reads_alike(first.machine.errors, second.machine.errors) by { cases action }
-  prove if manual.target(damaged.words, damaged.pc) is some(to) {
-    holds_alike(first.machine.words, second.machine.words, to)
-  } by {
-    cases action
   }
 }
 
