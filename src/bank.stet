@@ -159,5 +159,14 @@ pub spec fn Bank.is_cleared(self, before: Bank, cleared: Int) -> Bool {
 // What a program may read of a slot: its severity, cause, site and place.
 pub spec fn visible(slot: Record?) -> [Int; 4] {
   record = slot else return [0; 4]
-  [level(record), Int(record.cause.code), Int(record.site), record.place]
+  cause = match record.cause {
+    :load => 1
+    :arithmetic => 2
+    :addressing => 3
+    :branch => 4
+    :output => 5
+    :fetch => 6
+  }
+
+  [level(record), cause, Int(record.site), record.place]
 }
