@@ -96,11 +96,22 @@ A record goes in the first empty slot. If there's none, the lost flag is raised,
 The poison bit is all that's kept for a word. A damaged word's own bits are worthless, so they hold the number of the damage, which lets the report follow its copies. No instruction can read that number.
 
 ## What's proved, and what's only tested
-These are proved for one cycle, from any state of the machine:
-- **Poison never reaches output or decides a branch.** Unless there's a machine check, a damaged machine prints, branches and computes just as it would with any other values in its poisoned words. The exception is an instruction that reads the error registers, since those tell of the damage.
-- **There's a machine check exactly when the instruction depends on poison,** as the table above has it. It's fatal only if no handler can be called.
-- **Copies carry poison, any other write leaves a clean word, and no other word changes.** Damage changes nothing but its word. So damage that's overwritten before it's read leaves no poison to stop the program.
-- **A record is only replaced by a graver one,** and only when the slots are full. The flag is raised whenever a record is replaced or dropped. After a machine check, its record is in a slot or the flag is up.
-- No instruction, valid or not, makes the emulator panic.
+An instruction *reads* a word if it depends on it or copies it. The claims take that, and what each instruction names, from its raw bits, by a copy of the table above that shares nothing with the decoder.
 
-The rest is only tested: how an instruction is decoded, what it computes and which words it copies or writes, the fields that a handler reads, when damage lands, the rules over a whole run, the report and its outcomes, the assembler and the command line. Random programs with random damage are compared with a plain model of the processor, and with their own undamaged runs.
+These are proved for one cycle, from any state of the machine:
+- **Poison never reaches output or decides a branch.** Unless there's a machine check, a damaged machine prints, branches and computes just as it would with any other values in its poisoned words. The exception is an instruction that reads the error registers when they differ, since those tell of the damage.
+- **No instruction can read a damage's number,** not even from the error registers. Two machines that differ only in those numbers print, branch, compute and fault alike.
+- **There's a machine check exactly when the instruction depends on poison.** It then writes no word and prints nothing. The check is fatal exactly when no handler can be called. Otherwise the handler runs, until `retry` or `skip` goes back.
+- **`move`, `load` and `store` copy the words that they name, poison and all.** Any other write leaves a clean word in its register, and no other word changes. Damage changes nothing but its word.
+- **Each machine check and each load of poison is logged,** with its true severity, cause, site and place, in the slot described above. Nothing else changes the error registers, except that `clear` empties its slot and `lost` reads and lowers the flag. The program reads the fields as they are.
+- **A record is only replaced by a graver one,** and only when the slots are full. The flag is raised whenever a record is replaced or dropped, and stays up until the program reads it.
+- Only `out` prints, only `halt` halts, and only a mistake of the program's own crashes it. No instruction, valid or not, makes the emulator panic.
+
+These are proved for a whole run, of any program with any damages:
+- **Damage that's overwritten before being read never stops the program.** Take away any number of damages that are overwritten unread, or never read. The run then prints the same, raises the same checks, and ends in the same way at the same cycle. If no damage is read, there's no machine check at all.
+- **Damage makes no silent difference.** The program prints and branches as it does undamaged, until there's a machine check, or it reads error registers that the damage has changed.
+- A run starts with no poison. Each damage lands just before its cycle, in the order given. The run ends at the first halt, crash or fatal check, or else at the cycle limit.
+
+The proofs stop at what each cycle does and tells, which includes each copy and overwrite of poison. Passing that on to the terminal and the report is only tested. So are the values that `set`, `call` and arithmetic write, where a program goes next (other than into or out of the handler), which of two poisoned registers a record names, the report and its outcomes, the assembler, the byte format and the command line. Random programs with random damage are compared with a plain model of the processor, event by event and through the command, and with their own runs under less damage.
+
+Outside a cycle, the indexes and sums that the compiler couldn't prove safe are checked at run time.
