@@ -27,5 +27,5 @@
 - A damage that was used is reported as handled or fatal, even if copies of it remain.
 - The report lists a damage's first 8 and last 4 events, and 6 of the places that it's still in, and counts the rest. `--trace` shows every event.
 - The program's output, the trace and the report all go to standard output, with a blank line before the report.
-- A run has no cycle limit unless one is given, and one that's interrupted prints no report.
+- A run has no cycle limit unless one is given, and one that's interrupted prints no report. Its output reaches a file or a pipe as it runs.
 - `assemble` refuses to write over its source.

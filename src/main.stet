@@ -35,6 +35,10 @@ type BadInput { message: Text }
 
 const bad_input_code: u8 = 2
 
+// Output to a file or a pipe is buffered, and a program that never ends has to be killed. A flush
+// for every line would be ten times slower.
+const cycles_per_flush = 1 << 16
+
 table exit_code(ending: Ending) -> u8 {
   :halted              => 0
   :machine_check(_, _) => 1
@@ -72,14 +76,19 @@ fn run(file: cli.File, options: RunOptions) -> Ending {
   plan = Plan {
     damages: options.damage.map(text => parse_damage(text, assembly.labels)),
     max_cycles: options.max_cycles,
-    shows_quiet_cycles: options.trace,
+    stride: if options.trace { 1 } else { cycles_per_flush },
   }
 
-  var stories = Stories.new(plan.damages)
+  var stories = Stories.new(plan.damages), flushed_at: Cycle = 0
   finish = session.run(assembly.program, plan, happening => {
     stories.observe(happening)
     if options.trace { Console.print(report.trace_line(happening)) }
-    if happening is :ran(step) and step.event is :printed(value) { Console.print("{value}") }
+    :ran(step) = happening else return
+    if step.event is :printed(value) { Console.print("{value}") }
+    if step.cycle - flushed_at >= cycles_per_flush {
+      _ = Stdout.flush()
+      flushed_at = step.cycle
+    }
   })
 
   text = report.text(finish, options.damage, stories.finish(finish.machine.words))

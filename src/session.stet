@@ -11,12 +11,16 @@ import ./storage { Address, Place, Tag, Word, memory_words }
 // Cycles count from 0, and damage lands just before its cycle's instruction.
 pub type Cycle = Int where it >= 0
 
+pub type Stride = Int where it >= 1
+
 pub data Damage { address: Address, cycle: Cycle }
 
 pub data Plan {
   damages: List<Damage> = [],  // Each one's tag is its position here.
   max_cycles: Cycle? = none,
-  shows_quiet_cycles: Bool = false,
+
+  // The observer is shown every cycle that isn't quiet, and at least one in each stride.
+  stride: Stride = Int.max_value(),
 }
 
 pub data Step { cycle: Cycle, pc: Counter, fetched: Word?, event: Event }
@@ -97,12 +101,12 @@ pub fn run(program: Program, plan: Plan, observe: fn(Happening)) -> Finish {
     step = run_until_event(
       edit machine,
       cycle,
-      if plan.shows_quiet_cycles { cycle + 1 } else { pause },
+      cycle + min(plan.stride, pause - cycle),
       proof_only(program),
       proof_only(damages),
     )
     cycle = step.cycle + 1
-    if plan.shows_quiet_cycles or step.event is not :quiet { observe(:ran(step)) }
+    observe(:ran(step))
     if ending_of(step.event) is some(ending) { return Finish { ending, cycles: cycle, machine } }
   }
 

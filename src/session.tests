@@ -27,13 +27,13 @@ test "a limit allows exactly that many cycles" {
   expect ending_with(Plan { max_cycles: 4 }) == (:halted, 4)
 }
 
-test "quiet cycles are shown only if they're asked for" {
-  shows_quiet_cycles = each(false, true)
+test "quiet cycles are shown only as often as they're asked for" {
+  (stride, expected): (Stride, List<Int>) =
+    each((Int.max_value(), [2, 3]), (2, [1, 2, 3]), (1, [0, 1, 2, 3]))
   var cycles = List<Int>()
-  _ = run(assembler.assemble(store_then_print).program, Plan { shows_quiet_cycles }, happening => {
+  _ = run(assembler.assemble(store_then_print).program, Plan { stride }, happening => {
     if happening is :ran(step) { cycles.push(step.cycle) }
   })
 
-  expected: List<Int> = if shows_quiet_cycles { [0, 1, 2, 3] } else { [2, 3] }
   expect cycles == expected
 }
