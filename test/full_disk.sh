@@ -7,8 +7,21 @@ set -eu
 expect_loss_is_told() {
   code=0
   "$PROGRAM" run "$@" > /dev/full 2> err || code=$?
-  [ "$code" = 101 ] && grep -q output err || { echo "run $*: exit code $code, and '$(cat err)'"; exit 1; }
+  [ "$code" = 101 ] && grep -q output err || { echo "$ending: run $*: exit code $code, and '$(cat err)'"; exit 1; }
 }
 
-printf 'load r1, [100]\nout r1\nhalt\n' > print.asm
-expect_loss_is_told print.asm -d 100@0
+# It halts, is stopped by a check, crashes or reaches the limit, after little output or a lot.
+for lines in 1 50000; do
+  for ending in halt 'out r1' retry 'end: jump end'; do
+    cat > print.asm <<END
+        load r1, [100]
+        set r2, $lines
+print:  out r2
+        sub r2, 1
+        jnz r2, print
+        $ending
+END
+    expect_loss_is_told print.asm -d 100@0 --max-cycles 200000
+    expect_loss_is_told print.asm -d 100@0 --max-cycles 200000 --trace
+  done
+done
