@@ -41,7 +41,7 @@ Then watch a handler mend the damage, overflow the error registers, and run a pr
 - `run` reads a file named `*.asm` as assembly, and any other as bytes.
 - `-d WORD@CYCLE` poisons a word of memory just before that cycle. Cycles count from 0. The word is an address, a label or a sum of those.
 - `--trace` prints every cycle. `--max-cycles` stops a program that may never end.
-- It exits with 0 if the program halted, 1 for a fatal machine check, 2 for bad input, 3 if the program crashed by its own mistake, and 4 at the cycle limit.
+- It exits with 0 if the program halted, 1 for a fatal machine check, 2 for bad input, 3 if the program crashed by its own mistake, 4 at the cycle limit, and 101 if its output couldn't be written.
 
 | Outcome | What became of the damage |
 |-|-|

@@ -32,8 +32,10 @@ RunOptions is cli.Cli {
 AssembleOptions is cli.Cli { out as "-o --out FILE" }
 
 type BadInput { message: Text }
+type LostOutput { error: io.Error }
 
 const bad_input_code: u8 = 2
+const lost_output_code: u8 = 101
 
 // Output to a file or a pipe is buffered, and a program that never ends has to be killed. A flush
 // for every line would be ten times slower.
@@ -52,6 +54,7 @@ fn main() -> u8 {
     match e {
       BadInput(bad) => io.report(bad_input_code, "mcheck: {system.unquoted_line(bad.message)}")
       io.Error(error) => io.report(bad_input_code, "mcheck: {error}")
+      LostOutput(lost) => io.report(lost_output_code, "mcheck: output was lost: {lost.error}")
     }
   }
 }
@@ -86,13 +89,13 @@ fn run(file: cli.File, options: RunOptions) -> Ending {
     :ran(step) = happening else return
     if step.event is :printed(value) { Console.print("{value}") }
     if step.cycle - flushed_at >= cycles_per_flush {
-      _ = Stdout.flush()
+      _ = Stdout.flush()  // If this fails, so will writing the report.
       flushed_at = step.cycle
     }
   })
 
   text = report.text(finish, options.damage, stories.finish(finish.machine.words))
-  Console.print("\n{text.trim_end()}")
+  io.with_stdout(add => add("\n{text.trim_end()}\n")) catch error { fail LostOutput { error } }
   finish.ending
 }
 
