@@ -175,6 +175,28 @@ test "a report on poison that spreads says how much it leaves out" with scenario
   })
 }
 
+test "a long story still shows its machine check" with scenarios {
+  source = """
+    handler mend
+    set r2, 10
+    again: load r1, [50]
+    store r1, [51]
+    sub r2, 1
+    jnz r2, again
+    out r1
+    halt
+    mend: set r1, 21
+    store r1, [50]
+    store r1, [51]
+    retry
+    """
+  with_tool(() => {
+    stdout = run_source(source.bytes, "-d 50@0").stdout
+    expect stdout.contains("Damage 1 (50@0): handled.")
+    expect stdout.contains("cycle 42  6: out r1           MACHINE CHECK: output needs r1")
+  })
+}
+
 test "a trace shows every cycle, with the output in its place" with scenarios {
   expected = """
     cycle 0     0: load r1, [3]
