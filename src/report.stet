@@ -64,12 +64,14 @@ table explanation(outcome: Outcome, ended_in_handler: Bool) -> Str {
 }
 
 fn story_text(story: Story, ended_in_handler: Bool) -> Text {
-  var rows = story.opening.map(entry => entry_row(entry))
-  if story.omitted > 0 {
-    rows.push(["...", "", "{story.omitted.with_noun("more event")}"])
+  var rows = List<List<Text>>(), told = 0
+  for entry in story.highlights() {
+    skipped = entry.position - told
+    if skipped > 0 { rows.push(["...", "", "{skipped.with_noun("more event")}"]) }
+    rows.push(entry_row(entry))
+    told = entry.position + 1
   }
 
-  rows.append(story.closing.map(entry => entry_row(entry)))
   if not story.remaining.is_empty() {
     rows.push(["at the end", "", "the poison is still in {places_text(story.remaining)}"])
   }

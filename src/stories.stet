@@ -3,7 +3,8 @@ import ./bank { Logged, Record }
 import ./session { Damage, Happening, Step }
 import ./storage { Place, Storage, Tag, place_count }
 
-// A loop can copy poison forever, so a story keeps only this many of its first and last entries.
+// A loop can copy poison forever, so a story keeps only this many of its first and last entries,
+// and the one that its outcome rests on.
 const first_entries = 8
 const last_entries = 4
 
@@ -25,40 +26,61 @@ pub type Incident =
   | used(Record, Logged)
   | record_replaced(Tag)
 
-// The step is none if damage did it, and not an instruction.
-pub data Entry { cycle: Int, step: Step?, incident: Incident }
+pub data Entry {
+  position: Size,  // how many of its story's entries come before it
+  cycle: Int,
+  step: Step?,  // This is none if damage did it, and not an instruction.
+  incident: Incident,
+}
 
 pub type Story {
   pub readonly opening: List<Entry> = [],
-  pub readonly omitted: Size = 0,
+  pub readonly omitted: Size = 0,  // the entries between the opening and the closing
   pub readonly closing: List<Entry> = [],
   pub readonly remaining: List<Place> = [],  // where its poison is when the run ends
   was_copied: Bool = false,
-  was_used: Bool = false,
   was_fatal: Bool = false,
-  was_last_covered: Bool = false,
+  first_use: Entry? = none,
+  last_removal: Entry? = none,  // the latest copy to be erased or covered
 }
 
 pub fn Story.outcome(self) -> Outcome {
   if @opening.is_empty() { return :too_late }
   if @was_fatal { return :fatal }
-  if @was_used { return :handled }
+  if @first_use is not none { return :handled }
   if not @remaining.is_empty() {
     return if @was_copied { :carried } else { :latent }
   }
 
-  if @was_last_covered { return :covered }
+  if @last_removal is some(entry) and entry.incident is :covered(_, _) { return :covered }
   if @was_copied { :discarded } else { :overwritten }
 }
 
-fn Story.add(edit self, entry: Entry) {
-  match entry.incident {
+// Returns the entries to show, in order.
+pub fn Story.highlights(self) -> List<Entry> {
+  grounds = match @outcome() {
+    :handled => @first_use
+    :discarded | :covered => @last_removal
+    // The landing and the first copy are in the opening, and nothing can push out a fatal check.
+    :too_late | :overwritten | :latent | :carried | :fatal => none
+  }
+
+  var entries = copy @opening
+  if grounds is some(entry) and 0 <= entry.position - @opening.size < @omitted {
+    entries.push(entry)
+  }
+
+  entries + @closing
+}
+
+fn Story.add(edit self, cycle: Int, step: Step?, incident: Incident) {
+  entry = Entry { position: @opening.size + @omitted + @closing.size, cycle, step, incident }
+  match incident {
     :landed(_) | :record_replaced(_) => {}
     :copied(_, _, _) => @was_copied = true
-    :erased(_) => @was_last_covered = false
-    :covered(_, _) => @was_last_covered = true
+    :erased(_) | :covered(_, _) => @last_removal = entry
     :used(record, _) => {
-      @was_used = true
+      if @first_use is none { @first_use = entry }
       @was_fatal = record.severity == :fatal
     }
   }
@@ -82,11 +104,7 @@ pub fn Stories.observe(edit self, happening: Happening) {
     :ran(ran) => (ran.cycle, some(ran))
   }
 
-  each_incident(happening, (tag, incident) => @by_tag[u32(tag)].add(Entry {
-    cycle,
-    step,
-    incident,
-  }))
+  each_incident(happening, (tag, incident) => @by_tag[u32(tag)].add(cycle, step, incident))
 }
 
 // Returns a story for each damage, in the plan's order, given the words as the run left them.
