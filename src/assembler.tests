@@ -46,6 +46,8 @@ test "each mistake is named, with its line" {
   expect assemble("a: halt\n{line}") fails error and error == SourceError { line: 2, message }
 }
 
+test "space takes a sum" { expect assemble("space 4+4").program.size == 8 }
+
 test "a program can fill memory" {
   expect assemble("space 65535\nhalt\nend:").program.size == 65536
 }
