@@ -48,6 +48,23 @@ test "each mistake is named, with its line" {
 
 test "space takes a sum" { expect assemble("space 4+4").program.size == 8 }
 
+test "a number means the same however it's spelled, wherever one is taken" {
+  (before, after) = each(
+    ("word ", ""),
+    ("word 1, ", ""),
+    ("space ", ""),
+    ("set r1, ", ""),
+    ("add r1, ", ""),
+    ("add r1, r2+", ""),
+    ("load r1, [", "]"),
+    ("jump ", ""),
+  )
+  spelling = each("0x2", "02", "1+1", "1 + 0x1", "two", "one+1", "one+one")
+  start = "halt\none: halt\ntwo: {before}"
+  expect assemble("{start}{spelling}{after}\nend: word end")
+    == assemble("{start}2{after}\nend: word end")
+}
+
 test "a program can fill memory" {
   expect assemble("space 65535\nhalt\nend:").program.size == 65536
 }
