@@ -28,4 +28,5 @@
 - The report lists a damage's first 8 and last 4 events, and always the one that its outcome rests on: the first check if it was handled, or the end of its last copy if it was discarded or covered. It lists 6 of the places that it's still in, and counts the other events and places. `--trace` shows every event.
 - The program's output, the trace and the report all go to standard output, with a blank line before the report.
 - A run has no cycle limit unless one is given, and one that's interrupted prints no report. Its output reaches a file or a pipe as it runs.
+- `space` can only use a label that comes before it.
 - `assemble` refuses to write over its source.

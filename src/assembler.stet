@@ -21,7 +21,7 @@ pub fn assemble(source: Str) -> Assembly fails SourceError {
       if label is some(name) { define(edit labels, name, size) }
       if not text.is_empty() {
         statement = parse_statement(index + 1, text)
-        count = word_count(statement)
+        count = word_count(statement, labels)
         if count > memory_words - size { reject("the program doesn't fit in memory") }
         size += count
         statements.push(statement)
@@ -77,20 +77,30 @@ fn parse_statement(line: Int, text: Str) -> Statement {
   Statement { line, name: text[..name_end], arguments }
 }
 
-fn word_count(statement: Statement) -> Size {
+fn word_count(statement: Statement, labels: Labels) -> Size {
   match (statement.name, statement.arguments[..]) {
     ("word", []) => reject("expected a line like 'word 1, 2'")
     ("word", values) => values.size
-    ("space", [count]) => parse_number(count)
+    ("space", [count]) => space_size(count, labels)
     ("space", _) => reject("expected a line like 'space 8'")
     else => 1
   }
 }
 
+// A later label's address would depend on the answer, so the first pass doesn't have it.
+fn space_size(text: Str, labels: Labels) -> Size {
+  terms = text.split('+').map(term => term.trim())
+  if terms.first_where(term => is_name(term) and not labels.has(term)) is some(name) {
+    reject("there's no label '{name}' before this space")
+  }
+
+  sum(terms, labels)
+}
+
 fn emit(statement: Statement, labels: Labels, edit words: List<u32>) {
   match statement.name {
     "word" => for value in statement.arguments { words.push(sum(value.split('+').list(), labels)) }
-    "space" => words.grow_by(word_count(statement), 0)
+    "space" => words.grow_by(word_count(statement, labels), 0)
     else => words.push(parse_instruction(statement, labels).encode())
   }
 }

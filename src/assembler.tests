@@ -31,6 +31,7 @@ test "each mistake is named, with its line" {
     ("set r1, r2", "expected a line like 'set r1, 7'"),
     ("word", "expected a line like 'word 1, 2'"),
     ("space 1, 2", "expected a line like 'space 8'"),
+    ("space b\nb: halt", "there's no label 'b' before this space"),
     ("out r16", "'r16' isn't one of the registers r0 to r15"),
     ("jump r1+r2", "an operand can have only one register"),
     ("jump nowhere", "there's no label 'nowhere'"),
