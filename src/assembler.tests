@@ -13,6 +13,20 @@ test "labels, data, comments and each kind of number" {
   expect evaluate("table+0x10", assembly.labels) == 18 and evaluate("r1", assembly.labels) is none
 }
 
+test "each mnemonic has the opcode that the README gives it" {
+  (first_opcode, lines) = each(
+    (0x01, "halt|set r1, 2|move r1, r2|load r1, [2]|store r1, [2]|out r1"),
+    (0x10, "add r1, 2|sub r1, 2|mul r1, 2|and r1, 2|or r1, 2|xor r1, 2"),
+    (0x16, "shl r1, 2|shr r1, 2|less r1, 2"),
+    (0x20, "jump 2|jz r1, 2|jnz r1, 2|call r1, 2"),
+    (0x30, "handler 2|retry|skip|severity r1, 2|cause r1, 2|site r1, 2|place r1, 2"),
+    (0x37, "clear 2|lost r1"),
+  )
+  for offset, line in lines.split('|').list() {
+    expect assemble(line).program.map(word => Int(word >> 24)) == [first_opcode + offset]
+  }
+}
+
 test "an instruction's text assembles to one that reads the same" (instruction: Instruction) {
   valid = Instruction {
     ..instruction,
