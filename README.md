@@ -110,7 +110,7 @@ These are proved for one cycle, from any state of the machine:
 These are proved for a whole run, of any program with any damages:
 - **Damage that's overwritten before being read never stops the program.** Take away any number of damages that are overwritten unread, or never read. The run then prints the same, raises the same checks, and ends in the same way at the same cycle. If no damage is read, there's no machine check at all.
 - **Damage makes no silent difference.** The program prints and branches as it does undamaged, until there's a machine check, or it reads error registers that the damage has changed.
-- A run starts with no poison. Each damage lands just before its cycle, in the order given. The run ends at the first halt, crash or fatal check, or else at the cycle limit.
+- A run starts at address 0, with no poison, no handler and empty error registers. Each damage lands just before its cycle, in the order given. The run ends at the first halt, crash or fatal check, or else at the cycle limit.
 
 The proofs stop at what each cycle does and tells, which includes each copy and overwrite of poison. Passing that on to the terminal and the report is only tested. So are the values that `set`, `call` and arithmetic write, where a program goes next (other than into or out of the handler), which of two poisoned registers a record names, the report and its outcomes, the assembler, the byte format and the command line. Random programs with random damage are compared with a plain model of the processor, event by event and through the command, and with their own runs under less damage.
 

@@ -40,7 +40,9 @@ pub data PoisonCopy {
 pub fn Machine.new(program: Program) -> Machine {
   // A machine starts with its program, and with no poison, no records and no handler.
   claim every place: Place { result.words.get(place) == :clean(program.get(place) else 0) }
-  claim result == Machine { words: result.words }
+  claim result.pc == 0 and result.handler is none and result.interrupted is none
+  claim not result.errors.has_lost
+    and every slot in 0..slot_count { result.errors.slots[slot] is none }
 
   var words = Storage.new()
   for address, bits in program { words.set(address, :clean(bits)) }
