@@ -51,6 +51,7 @@ pub fn Machine.new(program: Program) -> Machine {
 
 // Poisons a word of memory, which the processor doesn't notice. Returns the poison that was there.
 pub fn Machine.damage(edit self, address: Address, tag: Tag) -> Tag? {
+  claim result == poison_at(old @words, Int(address))
   claim @words.get(address) == :poison(tag)
   claim every place: Place {
     place == address or @words.get(place) == (old @words).get(place)
