@@ -5,6 +5,8 @@
 - **Is a copy "reading" the damage?** Taken as yes, but it isn't depending on it. Loading poison leaves a mild record in the error registers, and never interrupts the program.
 - **Which error is lost when the registers are full and the new one is no graver than any there?** The new one, since the first error usually explains the later ones.
 - **Does arithmetic whose answer is known anyway, such as `xor r1, r1`, depend on poison?** Taken as yes: the spec says that arithmetic triggers a fault.
+- **Should a run that never ends still explain itself?** Taken as only with `--max-cycles`. A handler that retries without mending anything loops for ever, and Ctrl-C then gives no report. The alternatives are a default limit, or a report at Ctrl-C.
+- **Does a lone carriage return end a line of assembly?** Taken as no: lines end in LF or CR LF. So a file with only CRs that starts with a comment is all comment, and assembles to an empty program with no warning. The alternative is to refuse it.
 
 ## Rules that must always hold
 1. A poisoned value never reaches output or decides a branch. Nor is it used in arithmetic, as an address or as an instruction.
@@ -29,4 +31,4 @@
 - The program's output, the trace and the report all go to standard output, with a blank line before the report.
 - A run has no cycle limit unless one is given, and one that's interrupted prints no report. Its output reaches a file or a pipe as it runs.
 - `space` can only use a label that comes before it.
-- `assemble` refuses to write over its source.
+- `assemble` refuses to write over its source, or to a named pipe.
