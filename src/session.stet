@@ -46,71 +46,97 @@ pub fn run(program: Program, plan: Plan, observe: fn(Happening)) -> Finish {
     result.cycles == (plan.max_cycles else Int.max_value())
   }
 
-  var machine = Machine.new(program), cycle: Cycle = 0
+  var ongoing = Run.start(program, plan, observe)
+  loop {
+    if ongoing.ending is some(ending) {
+      return Finish { ending, cycles: ongoing.cycle, machine: ongoing.machine }
+    }
+
+    _ = ongoing.advance(plan.stride, observe)
+  }
+}
+
+// A run that its caller moves along. Until it ends, the damage of `cycle` has landed, and that
+// cycle's instruction is next. A copy can be given more damage, and go its own way.
+pub type Run {
+  pub readonly machine: Machine,
+  pub readonly cycle: Cycle = 0,
+  pub readonly limit: Cycle,
+  pub readonly pause: Cycle,  // the next damage's cycle, or else the limit
+  pub readonly ending: Ending? = none,
+  schedule: Schedule,
+  program: ProofOnly<Program>,
+}
+
+pub fn Run.start(program: Program, plan: Plan, observe: fn(Happening)) -> Run {
+  var machine = Machine.new(program), schedule = Schedule.new(plan.damages)
   limit = plan.max_cycles else Int.max_value()
-  by_cycle =
-    List.filled_by(plan.damages.size, index => index).sorted_by(index => plan.damages[index].cycle)
-  var landed = 0
-  spec damages = plan.damages
+  pause = if limit == 0 { 0 } else { schedule.land(edit machine, 0, limit, observe) }
+  ending: Ending? = if limit == 0 { :out_of_cycles } else { none }
+  Run { machine, limit, pause, ending, schedule, program: proof_only(program) }
+}
 
+// Runs up to `stride` cycles, and returns the last. Those before it were quiet.
+pub inline fn Run.advance(edit self, stride: Stride, observe: fn(Happening)) -> Step {
+  require @ending is none
+
+  step = run_until_event(
+    edit @machine,
+    @cycle,
+    @cycle + min(stride, @pause - @cycle),
+    @program,
+    proof_only(@schedule.damages),
+  )
+  @cycle = step.cycle + 1
+  observe(:ran(step))
+  if ending_of(step.event) is some(ending) {
+    @ending = ending
+  } else if @cycle == @limit {
+    @ending = :out_of_cycles
+  } else if @cycle == @pause {
+    @pause = @schedule.land(edit @machine, @cycle, @limit, observe)
+  }
+
+  step
+}
+
+// Damages a word now, as if the plan had ended with that damage.
+pub fn Run.add_damage(edit self, address: Address) {
+  require @ending is none
+
+  _ = @machine.damage(address, Tag(u32(@schedule.damages.size)))
+  @schedule.damages.push(Damage { address, cycle: @cycle })
+}
+
+type Schedule {
+  damages: List<Damage>,
+  by_cycle: List<Int>,  // the positions of the planned damages, in the order that they land
+  landed: Size = 0,
+}
+
+fn Schedule.new(damages: [Damage]) -> Schedule {
   // The sort is stable, so the damages of one cycle stay in the plan's order.
-  prove every i in 0..by_cycle.size {
-    every j in i + 1..by_cycle.size {
-      damages[by_cycle[i]].cycle < damages[by_cycle[j]].cycle
-        or (damages[by_cycle[i]].cycle == damages[by_cycle[j]].cycle and by_cycle[i] < by_cycle[j])
-    }
+  by_cycle = List.filled_by(damages.size, index => index).sorted_by(index => damages[index].cycle)
+  Schedule { damages, by_cycle }
+}
+
+// Lands the cycle's damages. Returns the cycle of the next one, or the limit if that's sooner.
+fn Schedule.land(
+  edit self,
+  edit machine: Machine,
+  cycle: Cycle,
+  limit: Cycle,
+  observe: fn(Happening),
+) -> Cycle {
+  while @by_cycle.get(@landed) is some(index) {
+    damage = @damages[index]
+    if damage.cycle > cycle { return min(damage.cycle, limit) }
+    tag = Tag(u32(index))
+    observe(:damaged(tag, damage, machine.damage(damage.address, tag)))
+    @landed += 1
   }
 
-  while cycle < limit {
-    // The machine is where the plain run has it.
-    invariant machine == plain_run.after(program, damages, cycle)
-
-    // Just the damages of earlier cycles have landed.
-    invariant every i in 0..by_cycle.size { (i < landed) == (damages[by_cycle[i]].cycle < cycle) }
-    invariant every earlier in 0..cycle {
-      ending_of(plain_run.event(program, damages, earlier)) is none
-    }
-
-    // The plain run has gone through `passed` of the plan's damages, looking for this cycle's.
-    spec before = machine
-    spec var passed = 0
-    var pause = limit
-    while by_cycle.get(landed) is some(index) {
-      invariant pause == limit and 0 <= landed <= by_cycle.size and 0 <= passed <= damages.size
-      invariant machine == plain_run.landed(before, damages, cycle, passed)
-      invariant every i in 0..by_cycle.size {
-        (i < landed)
-          == (damages[by_cycle[i]].cycle < cycle
-            or (damages[by_cycle[i]].cycle == cycle and by_cycle[i] < passed))
-      }
-
-      damage = plan.damages[index]
-      if damage.cycle > cycle {
-        pause = min(damage.cycle, limit)
-        break
-      }
-
-      proof plain_run.nothing_lands(before, damages, cycle, passed, index)
-      spec passed = index + 1
-      tag = Tag(u32(index))
-      observe(:damaged(tag, damage, machine.damage(damage.address, tag)))
-      landed += 1
-    }
-
-    proof plain_run.nothing_lands(before, damages, cycle, passed, damages.size)
-    step = run_until_event(
-      edit machine,
-      cycle,
-      cycle + min(plan.stride, pause - cycle),
-      proof_only(program),
-      proof_only(damages),
-    )
-    cycle = step.cycle + 1
-    observe(:ran(step))
-    if ending_of(step.event) is some(ending) { return Finish { ending, cycles: cycle, machine } }
-  }
-
-  Finish { ending: :out_of_cycles, cycles: cycle, machine }
+  limit
 }
 
 // This is the hot loop. It returns the first step that isn't quiet, or else the last before

@@ -37,3 +37,26 @@ test "quiet cycles are shown only as often as they're asked for" {
 
   expect cycles == expected
 }
+
+test "a copy of a run takes more damage as if the plan had ended with it" {
+  program = assembler.assemble(store_then_print).program
+  cycle = each(0..3)
+  damages: List<Damage> = [hit(2), hit(each(0..3))]
+  var original = Run.start(program, Plan { damages }, _ => {})
+  for _ in 0..cycle {
+    _ = original.advance(1, _ => {})
+  }
+
+  var branch = copy original
+  branch.add_damage(4)
+  for (ongoing, all_damages) in [(branch, damages + [hit(cycle)]), (original, damages)] {
+    var rest = copy ongoing
+    while rest.ending is none {
+      _ = rest.advance(9, _ => {})
+    }
+
+    planned = run(program, Plan { damages: all_damages }, _ => {})
+    expect rest.ending == planned.ending and rest.cycle == planned.cycles
+    expect rest.machine == planned.machine
+  }
+}
