@@ -1,0 +1,99 @@
+import random
+import ./assembler
+import ./isa { Instruction, Op }
+import ./model
+import ./random_runs
+
+fn standard_of(source: Str, max_cycles: Cycle? = none) -> Standard {
+  Standard.new(assembler.assemble(source).program, max_cycles)
+}
+
+// Word 50 is printed between a 1 and a 2, and the handler is what's given.
+fn judge_handler(handler: Str) -> Judgement {
+  source = """
+    handler mend
+    set r1, 1
+    set r2, 2
+    out r1
+    load r3, [50]
+    out r3
+    out r2
+    halt
+    mend: {handler}
+    """
+  standard_of(source).judge([Damage { address: 50, cycle: 0 }])
+}
+
+fn wrong_at(position: Size, printed: u32?, expected: u32?) -> Judgement {
+  Judgement { verdict: :wrong, difference: Difference { position, printed, expected } }
+}
+
+expect standard_of("halt").judge([Damage { address: 0, cycle: 1 }]).verdict == :unnoticed
+expect judge_handler("set r3, 0\nretry") == Judgement { verdict: :recovered }
+expect judge_handler("set r3, 9\nset r2, 9\nretry") == wrong_at(1, 9, 0)
+expect judge_handler("skip") == wrong_at(1, 2, 0)
+expect judge_handler("halt") == wrong_at(1, none, 0)
+expect judge_handler("out r0\nout r2\nout r1\nhalt") == wrong_at(3, 1, none)
+
+test "a run that doesn't halt is judged by its ending, whatever it printed" {
+  output = each("", "out r0\nout r2\n", "out r1\n")
+  expect judge_handler("{output}out r3") == Judgement { verdict: :fatal }
+  expect judge_handler("{output}word 0") == Judgement { verdict: :crashed }
+  expect judge_handler("{output}retry") == Judgement { verdict: :hung }
+}
+
+test "the undamaged run has a million cycles, and a judged run ten times its own and 1,000" {
+  countdown = "load r1, [count]\nagain: sub r1, 1\njnz r1, again\nhalt\ncount: word 499999"
+  expect standard_of(countdown).limit == 10_001_000
+  expect standard_of("set r0, 0\n{countdown}") fails DidNotHalt { .. }
+  expect standard_of("set r0, 0\n{countdown}", 1_000_001).limit == 1_000_001
+  expect standard_of("halt", 0) fails DidNotHalt { .. }
+  expect standard_of("retry") fails DidNotHalt { .. }
+}
+
+// A random program, with a halt put in so that more of them have a standard, and an `out` before
+// it.
+pub fn draw_case(edit rng: random.Rng) -> (Standard, List<Damage>) {
+  loop {
+    trial = random_runs.draw_trial(edit rng, Op.all)
+    var program = copy trial.program
+    end = 4 + rng.below(15)
+    program[end - 1] = Instruction { op: :out, a: u8(rng.below(4)) }.encode()
+    program[end] = Instruction { op: :halt }.encode()
+    standard = Standard.new(program, 20 + rng.below(40)) catch _ { continue }
+    return (standard, trial.damages)
+  }
+}
+
+// The ticket's table of verdicts, on two of the model's runs.
+pub fn model_verdict(standard: Standard, damages: [Damage]) -> Verdict {
+  undamaged = model.run(standard.program, [], standard.limit)
+  hits = damages.map(damage => (Int(damage.address), Int(damage.cycle)))
+  damaged = model.run(standard.program, hits, standard.limit)
+  had_check = damaged.history.any((_, history) => history.has("handled"))
+  match damaged.ending {
+    "machine check" => :fatal
+    "crashed" => :crashed
+    "running" => :hung
+    _ if damaged.output != undamaged.output => :wrong
+    else => if had_check { :recovered } else { :unnoticed }
+  }
+}
+
+test "a verdict is the model's" (seed: u64) {
+  var rng = random.new(seed)
+  (standard, damages) = draw_case(edit rng)
+  expect standard.judge(damages).verdict == model_verdict(standard, damages)
+}
+
+test "fixed random runs get the model's verdicts, and reach all six" {
+  var rng = random.new(4), seen = Set<Verdict>()
+  for _ in 0..500 {
+    (standard, damages) = draw_case(edit rng)
+    verdict = standard.judge(damages).verdict
+    expect verdict == model_verdict(standard, damages)
+    seen.add(verdict)
+  }
+
+  expect seen.size == 6
+}
