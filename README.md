@@ -54,6 +54,27 @@ Then watch a handler mend the damage, overflow the error registers, and run a pr
 | fatal | It was used with no handler, or inside the handler |
 | too late | The run ended before its cycle |
 
+## Did it survive?
+"Handled" doesn't say whether the program got the right answer. `run --compare` judges the run against the *undamaged run*, which is the same program with no damage at all, and adds a verdict to the report:
+
+    $ ./mcheck run examples/recover.asm -d rate@0 --compare
+    42
+    ...
+    Verdict: recovered.
+
+| Verdict | The run |
+|-|-|
+| unnoticed | halted with the same printed values, and had no machine check |
+| recovered | halted with the same printed values, after a machine check |
+| wrong | halted with other printed values, or more or fewer |
+| fatal | ended in a fatal machine check |
+| crashed | crashed |
+| hung | reached the cycle limit |
+
+- A wrong run names its first difference, as in `Verdict: wrong. Output 2 was 100, and should be 141.` A missing value is `nothing`. The exit code is still the run's own.
+- `--max-cycles` limits both runs. Without it, the undamaged run gets 1,000,000 cycles, and a judged run gets ten times what the undamaged run took, plus 1,000.
+- If the undamaged run doesn't halt, nothing is judged, and the exit code is 2.
+
 ## The processor
 It has 65,536 words of memory and the registers `r0` to `r15`. Each is 32 unsigned bits and one poison bit, and starts as 0. A program is loaded at address 0 and starts there. An instruction is one word, and takes one cycle, even if it faults.
 

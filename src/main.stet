@@ -7,6 +7,7 @@ import ./image
 import ./report
 import ./session { Cycle, Damage, Ending, Plan }
 import ./stories { Stories }
+import ./verdicts { DidNotHalt, Standard }
 
 // Runs a program on an invented processor, damages its memory, and explains what came of that.
 type Command =
@@ -17,6 +18,7 @@ data RunOptions {
   damage: List<Text>,  // poison a word just before a cycle, as in 12@0 or total+1@30
   trace: Bool,         // print every cycle as it's run
   max_cycles: Cycle?,  // stop after N cycles
+  compare: Bool,       // judge the run against the undamaged run
 }
 
 data AssembleOptions {
@@ -53,6 +55,13 @@ fn main() -> u8 {
   perform(command) catch e {
     match e {
       BadInput(bad) => io.report(bad_input_code, "mcheck: {system.unquoted_line(bad.message)}")
+      DidNotHalt(undamaged) => {
+        how = report.ending_text(undamaged.finish)
+        io.report(
+          bad_input_code,
+          "mcheck: the undamaged run didn't halt. {system.unquoted_line(how)}",
+        )
+      }
       io.Error(error) => io.report(bad_input_code, "mcheck: {error}")
       LostOutput(lost) => io.report(lost_output_code, "mcheck: output was lost: {lost.error}")
     }
@@ -75,10 +84,17 @@ fn perform(command: Command) -> u8 {
 }
 
 fn run(file: cli.File, options: RunOptions) -> Ending {
-  assembly = if file.text().ends_with(".asm") { read_assembly(file) } else { read_image(file) }
+  assembly = read_program(file)
+  damages = options.damage.map(text => parse_damage(text, assembly.labels))
+  standard: Standard? = if options.compare {
+    Standard.new(assembly.program, options.max_cycles)
+  } else {
+    none
+  }
+
   plan = Plan {
-    damages: options.damage.map(text => parse_damage(text, assembly.labels)),
-    max_cycles: options.max_cycles,
+    damages,
+    max_cycles: standard?.limit else options.max_cycles,
     stride: if options.trace { 1 } else { cycles_per_flush },
   }
 
@@ -95,8 +111,22 @@ fn run(file: cli.File, options: RunOptions) -> Ending {
   })
 
   text = report.text(finish, options.damage, stories.finish(finish.machine.words))
-  io.with_stdout(add => add("\n{text.trim_end()}\n")) catch error { fail LostOutput { error } }
+  print("\n{text.trim_end()}\n")
+
+  // Judging runs the program again, which keeps all of that work out of a plain run.
+  if standard is some(against) {
+    print("\n{report.verdict_line(against.judge(plan.damages))}\n")
+  }
+
   finish.ending
+}
+
+fn print(text: Str) {
+  io.with_stdout(add => add(text)) catch error { fail LostOutput { error } }
+}
+
+fn read_program(file: cli.File) -> Assembly {
+  if file.text().ends_with(".asm") { read_assembly(file) } else { read_image(file) }
 }
 
 fn read_assembly(file: cli.File) -> Assembly {

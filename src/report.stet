@@ -6,6 +6,7 @@ import ./isa
 import ./session { Finish, Happening, Step }
 import ./storage { Place, Tag, place_name }
 import ./stories { Entry, Incident, Outcome, Story }
+import ./verdicts { Judgement }
 
 const places_listed = 6
 const trace_cycle_width = 11
@@ -40,7 +41,16 @@ pub fn trace_line(happening: Happening) -> Text {
   "{when} {instruction.pad_end(trace_instruction_width)} {notes.join("; ")}".trim_end()
 }
 
-fn ending_text(finish: Finish) -> Text {
+pub fn verdict_line(judgement: Judgement) -> Text {
+  line = "Verdict: {judgement.verdict.name}."
+  difference = judgement.difference else return line
+  was = value_text(difference.printed)
+  "{line} Output {difference.position + 1} was {was}, and should be {value_text(difference.expected)}."
+}
+
+fn value_text(value: u32?) -> Text { value.map(number => "{number}") else "nothing" }
+
+pub fn ending_text(finish: Finish) -> Text {
   after = "after {finish.cycles.with_noun("cycle")}"
   match finish.ending {
     :halted => "The program halted normally {after}."

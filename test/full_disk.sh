@@ -25,3 +25,6 @@ END
     expect_loss_is_told print.asm -d 100@0 --max-cycles 200000 --trace
   done
 done
+
+printf 'halt\n' > halt.asm
+expect_loss_is_told halt.asm --compare
