@@ -19,6 +19,7 @@ pub data Model {
   diaries: Map<Int, List<Text>> = Map(),     // the same, with each event's cycle and places
   blamed: List<Int> = [0, 0, 0, 0],          // the damage that each slot's record is about
   accesses: Map<Int, List<Access>> = Map(),  // the program's, to each word
+  copied_words: List<Int> = [],              // the words of memory that were loaded or stored
 }
 
 data Access { cycle: Int, is_write: Bool }
@@ -226,6 +227,7 @@ fn Model.spoil(edit self, place: Int, damage: Int) {
 }
 
 fn Model.transfer(edit self, from: Int, to: Int) {
+  @copied_words.extend([from, to].filter(place => place < r0))
   @access(from, is_write: false)
   damage = @spoiled_by.get(from) else return @put(to, @values.get(from) else 0)
   @history[damage].push("copied")

@@ -1,6 +1,7 @@
 // Judges a run against the undamaged run of the same program.
 import ./machine { Program }
 import ./session { Cycle, Damage, Finish, Plan, Run, Stride }
+import ./storage { Address }
 
 // These give the limits when the user doesn't.
 const undamaged_limit = 1_000_000
@@ -74,6 +75,8 @@ pub fn Trial.advance(edit self, standard: Standard, stride: Stride) {
     @printed += 1
   }
 }
+
+pub fn Trial.add_damage(edit self, address: Address) { @run.add_damage(address) }
 
 pub fn Trial.finish(take self, standard: Standard) -> Judgement {
   var trial = self
