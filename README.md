@@ -75,6 +75,28 @@ Then watch a handler mend the damage, overflow the error registers, and run a pr
 - `--max-cycles` limits both runs. Without it, the undamaged run gets 1,000,000 cycles, and a judged run gets ten times what the undamaged run took, plus 1,000.
 - If the undamaged run doesn't halt, nothing is judged, and the exit code is 2.
 
+## When does each word matter?
+`survey` judges one extra damage for each word and each cycle, and gives the verdict that `run --compare` would:
+
+    $ ./mcheck survey examples/sum.asm -w prices..note
+    word 14 (prices): 0-4 fatal, 5-25 unnoticed
+    word 15 (prices+1): 0-10 fatal, 11-25 unnoticed
+    word 16 (prices+2): 0-16 fatal, 17-25 unnoticed
+    word 17 (total): 0-22 unnoticed, 23 fatal, 24-25 unnoticed
+    word 18 (note): 0-25 unnoticed
+
+    Total: 96 unnoticed, 0 recovered, 0 wrong, 34 fatal, 0 crashed, 0 hung
+
+The extra damage comes after any `-d` damages, so you can ask what a second error does while the handler mends the first:
+
+    ./mcheck survey examples/recover.asm -d rate@0
+
+- The *base run* has just the `-d` damages, and a judged run's limit. The cycles are all that it took, however it ended.
+- The words are the program's, and any other that the base run loads or stores. `-w` chooses them instead, as `WORD` or `WORD..WORD` with both ends included, and may be repeated.
+- A word in the program is named by the nearest label at or before it. The total counts pairs of a word and a cycle.
+- It exits with 0 whatever the verdicts, 2 for bad input or an undamaged run that doesn't halt, and 101 if its output couldn't be written.
+- It makes one run each time the base run fetches or loads a surveyed word. So its time can grow with the square of the cycles, and `-w` helps with a long program.
+
 ## The processor
 It has 65,536 words of memory and the registers `r0` to `r15`. Each is 32 unsigned bits and one poison bit, and starts as 0. A program is loaded at address 0 and starts there. An instruction is one word, and takes one cycle, even if it faults.
 

@@ -6,12 +6,15 @@ import ./assembler { Assembly, Labels }
 import ./image
 import ./report
 import ./session { Cycle, Damage, Ending, Plan }
+import ./storage { Address, memory_words }
 import ./stories { Stories }
+import ./survey
 import ./verdicts { DidNotHalt, Standard }
 
 // Runs a program on an invented processor, damages its memory, and explains what came of that.
 type Command =
   | run(program: cli.File, RunOptions)           // run a byte program, or assembly named *.asm
+  | survey(program: cli.File, SurveyOptions)     // judge one more damage, for each word and cycle
   | assemble(source: cli.File, AssembleOptions)  // turn assembly into a byte program
 
 data RunOptions {
@@ -19,6 +22,12 @@ data RunOptions {
   trace: Bool,         // print every cycle as it's run
   max_cycles: Cycle?,  // stop after N cycles
   compare: Bool,       // judge the run against the undamaged run
+}
+
+data SurveyOptions {
+  words: List<Text>,   // survey just these, as in 12 or prices..prices+2
+  damage: List<Text>,  // poison a word in every run, as in 12@0 or total+1@30
+  max_cycles: Cycle?,  // stop each run after N cycles
 }
 
 data AssembleOptions {
@@ -29,6 +38,10 @@ Command is cli.Cli
 
 RunOptions is cli.Cli {
   damage as "-d --damage WORD@CYCLE", max_cycles as "--max-cycles N"
+}
+
+SurveyOptions is cli.Cli {
+  words as "-w --words WORDS", damage as "-d --damage WORD@CYCLE", max_cycles as "--max-cycles N"
 }
 
 AssembleOptions is cli.Cli { out as "-o --out FILE" }
@@ -71,6 +84,10 @@ fn main() -> u8 {
 fn perform(command: Command) -> u8 {
   match command {
     :run(file, options) => exit_code(run(file, options))
+    :survey(file, options) => {
+      print_survey(file, options)
+      0
+    }
     :assemble(source, options) => {
       program = read_assembly(source).program
       if io.is_same_file(source.path(), options.out.path()) {
@@ -121,6 +138,15 @@ fn run(file: cli.File, options: RunOptions) -> Ending {
   finish.ending
 }
 
+fn print_survey(file: cli.File, options: SurveyOptions) {
+  assembly = read_program(file)
+  damages = options.damage.map(text => parse_damage(text, assembly.labels))
+  chosen = parse_words(options.words, assembly.labels)
+  standard = Standard.new(assembly.program, options.max_cycles)
+  words = if options.words.is_empty() { survey.default_words(standard, damages) } else { chosen }
+  print(report.survey_text(survey.take_survey(standard, damages, words), assembly))
+}
+
 fn print(text: Str) {
   io.with_stdout(add => add(text)) catch error { fail LostOutput { error } }
 }
@@ -143,19 +169,33 @@ fn read_image(file: cli.File) -> Assembly {
 }
 
 fn parse_damage(text: Str, labels: Labels) -> Damage {
-  (word, some(cycle_text)) = text.cut('@') else reject_damage(text, "expected WORD@CYCLE")
-  cycle =
-    cycle_text.parse_digits(10) else reject_damage(text, "the cycle has to be a number from 0 up")
-  if assembler.evaluate(word, labels) is some(number) and u16.of(number) is some(address) {
-    return Damage { address, cycle }
+  option = "--damage {text}"
+  (word, some(cycle_text)) = text.cut('@') else reject(option, "expected WORD@CYCLE")
+  cycle = cycle_text.parse_digits(10) else reject(option, "the cycle has to be a number from 0 up")
+  Damage { address: parse_word(word, labels, option), cycle }
+}
+
+// Returns each word that's in any of the ranges, in rising order.
+fn parse_words(ranges: [Text], labels: Labels) -> List<Address> {
+  var is_chosen = List.filled(memory_words, false)
+  for range in ranges {
+    option = "--words {range}"
+    (first_text, last_text) = range.cut_text("..")
+    first = parse_word(first_text, labels, option)
+    last = parse_word(last_text else first_text, labels, option)
+    if last < first { reject(option, "the range goes backward") }
+    for address in first..=last { is_chosen[address] = true }
   }
 
-  reject_damage(
-    text,
-    "the word has to be an address from 0 to 65535, or one of the program's labels",
-  )
+  List.filled_by(memory_words, address => u16(address)).filter(address => is_chosen[address])
 }
 
-fn reject_damage(text: Str, reason: Str) -> never {
-  fail BadInput { message: "--damage {text}: {reason}" }
+fn parse_word(text: Str, labels: Labels, option: Str) -> Address {
+  if assembler.evaluate(text, labels) is some(number) and u16.of(number) is some(address) {
+    return address
+  }
+
+  reject(option, "the word has to be an address from 0 to 65535, or one of the program's labels")
 }
+
+fn reject(option: Str, reason: Str) -> never { fail BadInput { message: "{option}: {reason}" } }

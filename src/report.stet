@@ -1,12 +1,14 @@
-// Puts a run into words.
+// Puts a run or a survey into words.
 import unicode
+import ./assembler { Assembly }
 import ./bank { Bank, Cause, Logged }
 import ./decide { Mistake }
 import ./isa
 import ./session { Finish, Happening, Step }
 import ./storage { Place, Tag, place_name }
 import ./stories { Entry, Incident, Outcome, Story }
-import ./verdicts { Judgement }
+import ./survey { Span, Survey }
+import ./verdicts { Judgement, Verdict }
 
 const places_listed = 6
 const trace_cycle_width = 11
@@ -49,6 +51,42 @@ pub fn verdict_line(judgement: Judgement) -> Text {
 }
 
 fn value_text(value: u32?) -> Text { value.map(number => "{number}") else "nothing" }
+
+pub fn survey_text(survey: Survey, assembly: Assembly) -> Text {
+  names = word_names(assembly)
+  var lines = "", pairs = List.filled(Verdict.all.size, 0)
+  for address, spans in survey {
+    name = names.get(address) else ""
+    lines.add("word {address}{name}: {spans.map(span => span_text(span)).join(", ")}\n")
+    for span in spans { pairs[Int(span.verdict)] += span.last - span.first + 1 }
+  }
+
+  totals = Verdict.all.map(verdict => "{pairs[Int(verdict)]} {verdict.name}")
+  "{lines}\nTotal: {totals.join(", ")}\n"
+}
+
+// Returns what follows the address of each of the program's words, such as " (prices+2)".
+fn word_names(assembly: Assembly) -> List<Text> {
+  var first_labels = Map<Size, Str>()
+  for label, address in assembly.labels { _ = first_labels.get_or_insert(address, label) }
+
+  var names = List<Text>(), nearest: Size? = none
+  for address in 0..assembly.program.size {
+    if first_labels.has(address) { nearest = address }
+    names.push(match nearest {
+      none => ""
+      some(at) if at == address => " ({first_labels[at]})"
+      some(at) => " ({first_labels[at]}+{address - at})"
+    })
+  }
+
+  names
+}
+
+fn span_text(span: Span) -> Text {
+  cycles = if span.first == span.last { "{span.first}" } else { "{span.first}-{span.last}" }
+  "{cycles} {span.verdict.name}"
+}
 
 pub fn ending_text(finish: Finish) -> Text {
   after = "after {finish.cycles.with_noun("cycle")}"

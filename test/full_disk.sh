@@ -6,8 +6,8 @@ set -eu
 
 expect_loss_is_told() {
   code=0
-  "$PROGRAM" run "$@" > /dev/full 2> err || code=$?
-  [ "$code" = 101 ] && grep -q output err || { echo "$ending: run $*: exit code $code, and '$(cat err)'"; exit 1; }
+  "$PROGRAM" "$@" > /dev/full 2> err || code=$?
+  [ "$code" = 101 ] && grep -q output err || { echo "$ending: $*: exit code $code, and '$(cat err)'"; exit 1; }
 }
 
 # It halts, is stopped by a check, crashes or reaches the limit, after little output or a lot.
@@ -21,10 +21,12 @@ print:  out r2
         jnz r2, print
         $ending
 END
-    expect_loss_is_told print.asm -d 100@0 --max-cycles 200000
-    expect_loss_is_told print.asm -d 100@0 --max-cycles 200000 --trace
+    expect_loss_is_told run print.asm -d 100@0 --max-cycles 200000
+    expect_loss_is_told run print.asm -d 100@0 --max-cycles 200000 --trace
   done
 done
 
 printf 'halt\n' > halt.asm
-expect_loss_is_told halt.asm --compare
+expect_loss_is_told run halt.asm --compare
+expect_loss_is_told survey halt.asm
+expect_loss_is_told survey halt.asm -w 0..65535
