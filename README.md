@@ -95,7 +95,7 @@ The extra damage comes after any `-d` damages, so you can ask what a second erro
 - The words are the program's, and any other that the base run loads or stores. `-w` chooses them instead, as `WORD` or `WORD..WORD` with both ends included, and may be repeated.
 - A word in the program is named by the nearest label at or before it. The total counts pairs of a word and a cycle.
 - It exits with 0 whatever the verdicts, 2 for bad input or an undamaged run that doesn't halt, and 101 if its output couldn't be written.
-- It makes one run each time the base run fetches or loads a surveyed word. So its time can grow with the square of the cycles, and `-w` helps with a long program.
+- It makes one run each time the base run fetches or loads a surveyed word. So its time can grow with the square of the cycles, and `-w` helps with a long program. A run that hangs takes its whole limit, unless its machine is seen to repeat exactly.
 
 ## The processor
 It has 65,536 words of memory and the registers `r0` to `r15`. Each is 32 unsigned bits and one poison bit, and starts as 0. A program is loaded at address 0 and starts there. An instruction is one word, and takes one cycle, even if it faults.

@@ -8,6 +8,10 @@ const undamaged_limit = 1_000_000
 const slowdown_allowed = 10
 const extra_cycles_allowed = 1000
 
+// Looking for an endless loop takes a copy of the machine, which costs thousands of cycles' time.
+// So a trial runs this long before its first look, and four times as long before each later one.
+const first_look_after = 1024
+
 pub type Verdict =
   | unnoticed  // It halted with the same output, and had no machine check.
   | recovered  // It halted with the same output, after a machine check.
@@ -79,16 +83,39 @@ pub fn Trial.advance(edit self, standard: Standard, stride: Stride) {
 pub fn Trial.add_damage(edit self, address: Address) { @run.add_damage(address) }
 
 pub fn Trial.finish(take self, standard: Standard) -> Judgement {
-  var trial = self
+  var trial = self, waited: Cycle = 0, wait: Stride = first_look_after
   loop {
     match trial.run.ending {
-      none => trial.advance(standard, Int.max_value())
+      none if waited < wait => {
+        start = trial.run.cycle
+        trial.advance(standard, wait - waited)
+        waited += trial.run.cycle - start
+      }
+      none => {
+        if trial.finds_endless_loop(standard, wait) { return Judgement { verdict: :hung } }
+        waited = 0
+        wait *= 4
+      }
       some(:halted) => return trial.judge_output(standard)
       some(:machine_check(_, _)) => return Judgement { verdict: :fatal }
       some(:crashed(_)) => return Judgement { verdict: :crashed }
       some(:out_of_cycles) => return Judgement { verdict: :hung }
     }
   }
+}
+
+// Runs until the same instruction is next again, for at most that many cycles. If the whole machine
+// is then as it was, and no damage is to come, it can only go around until the limit.
+fn Trial.finds_endless_loop(edit self, standard: Standard, cycles: Int) -> Bool {
+  if @run.pause < @run.limit { return false }
+  earlier = copy @run.machine
+  for _ in 0..cycles {
+    @advance(standard, 1)
+    if @run.ending is not none { return false }
+    if @run.machine.pc == earlier.pc { return @run.machine == earlier }
+  }
+
+  false
 }
 
 fn Trial.judge_output(self, standard: Standard) -> Judgement {

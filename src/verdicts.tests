@@ -51,6 +51,36 @@ test "the undamaged run has a million cycles, and a judged run ten times its own
   expect standard_of("retry") fails DidNotHalt { .. }
 }
 
+const retries = "handler again\nload r1, [50]\nout r1\nhalt\nagain: retry"
+
+test "an endless loop is hung at once, however far off the limit is" {
+  expect standard_of(retries, Int.max_value()).judge([Damage { address: 50, cycle: 0 }]).verdict
+    == :hung
+}
+
+test "a loop isn't endless if later damage ends it" {
+  damages: List<Damage> = [Damage { address: 50, cycle: 0 }, Damage { address: 4, cycle: 9000 }]
+  expect standard_of(retries, 10_000).judge(damages).verdict == :fatal
+}
+
+test "a loop isn't endless if only a word of memory changes" {
+  // r2 is 0 at most of these instructions, and the padding moves each look to another of them.
+  source = """
+    {"set r0, 0\n".repeat(each(0..9))}
+    again: load r2, [65535]
+    add r2, 1
+    store r2, [65535]
+    less r2, 3000
+    jz r2, done
+    set r2, 0
+    set r2, 0
+    set r2, 0
+    jump again
+    done: halt
+    """
+  expect standard_of(source).judge([]).verdict == :unnoticed
+}
+
 // A random program, with a halt put in so that more of them have a standard, and an `out` before
 // it.
 pub fn draw_case(edit rng: random.Rng) -> (Standard, List<Damage>) {
