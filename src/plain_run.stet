@@ -59,3 +59,34 @@ pub proof fn landing_poisons(before: Machine, damages: [Damage], cycle: Int, cou
 
   if count > 0 { landing_poisons(before, damages, cycle, count - 1) }
 }
+
+// One more damage at the end of the list changes nothing before its cycle, and lands last in it.
+pub proof fn one_more_damage(program: Program, damages: [Damage], extra: Damage, cycle: Int) {
+  require 0 <= cycle <= extra.cycle
+
+  spec more = damages + [extra]
+  spec usual = during(program, damages, cycle)
+  claim every earlier in 0..cycle {
+    event(program, more, earlier) == event(program, damages, earlier)
+  }
+
+  claim during(program, more, cycle)
+    == if cycle < extra.cycle {
+      usual
+    } else {
+      machine.with_damage(usual, extra.address, Tag(u32(damages.size % 0x1_0000_0000)))
+    }
+
+  decreases cycle
+
+  if cycle > 0 { one_more_damage(program, damages, extra, cycle - 1) }
+  lands_alike(after(program, damages, cycle), damages, extra, cycle, damages.size)
+}
+
+proof fn lands_alike(before: Machine, damages: [Damage], extra: Damage, cycle: Int, count: Int) {
+  require 0 <= count <= damages.size
+  claim landed(before, damages + [extra], cycle, count) == landed(before, damages, cycle, count)
+  decreases count
+
+  if count > 0 { lands_alike(before, damages, extra, cycle, count - 1) }
+}

@@ -48,6 +48,8 @@ pub fn run(program: Program, plan: Plan, observe: fn(Happening)) -> Finish {
 
   var ongoing = Run.start(program, plan, observe)
   loop {
+    invariant ongoing.is_of(program, plan.damages, plan.max_cycles else Int.max_value())
+
     if ongoing.ending is some(ending) {
       return Finish { ending, cycles: ongoing.cycle, machine: ongoing.machine }
     }
@@ -65,10 +67,36 @@ pub type Run {
   pub readonly pause: Cycle,  // the next damage's cycle, or else the limit
   pub readonly ending: Ending? = none,
   schedule: Schedule,
-  program: ProofOnly<Program>,
+  pub readonly program: ProofOnly<Program>,
+}
+  // It's where the plain run is, and it ends at the first cycle that ends a program.
+  claim @cycle <= @limit
+  claim every cycle in 0..@cycle - 1 {
+    ending_of(plain_run.event(@program, @schedule.damages, cycle)) is none
+  }
+
+  claim if @ending is some(ending) {
+    @machine == plain_run.after(@program, @schedule.damages, @cycle)
+      and ending == (last_ending(@program, @schedule.damages, @cycle) else :out_of_cycles)
+      and (ending is not :out_of_cycles or @cycle == @limit)
+  } else {
+    @machine == plain_run.during(@program, @schedule.damages, @cycle)
+      and last_ending(@program, @schedule.damages, @cycle) is none
+      and @cycle < @pause <= @limit
+      and @schedule.has_landed_before(@cycle + 1)
+      and every damage in @schedule.damages { not @cycle < damage.cycle < @pause }
+  }
+
+pub spec fn Run.damages(self) -> [Damage] { @schedule.damages }
+
+pub spec fn Run.is_of(self, program: Program, damages: [Damage], limit: Int) -> Bool {
+  @program == program and @damages() == damages and @limit == limit
 }
 
 pub fn Run.start(program: Program, plan: Plan, observe: fn(Happening)) -> Run {
+  claim result.is_of(program, plan.damages, plan.max_cycles else Int.max_value())
+  claim result.cycle == 0
+
   var machine = Machine.new(program), schedule = Schedule.new(plan.damages)
   limit = plan.max_cycles else Int.max_value()
   pause = if limit == 0 { 0 } else { schedule.land(edit machine, 0, limit, observe) }
@@ -79,6 +107,12 @@ pub fn Run.start(program: Program, plan: Plan, observe: fn(Happening)) -> Run {
 // Runs up to `stride` cycles, and returns the last. Those before it were quiet.
 pub inline fn Run.advance(edit self, stride: Stride, observe: fn(Happening)) -> Step {
   require @ending is none
+  claim @is_of(old @program, (old self).damages(), old @limit)
+  claim old @cycle < @cycle <= old @cycle + stride
+  claim result.event == plain_run.event(@program, @damages(), @cycle - 1)
+  claim every cycle in (old @cycle)..@cycle - 1 {
+    plain_run.event(@program, @damages(), cycle) is :quiet
+  }
 
   step = run_until_event(
     edit @machine,
@@ -95,6 +129,8 @@ pub inline fn Run.advance(edit self, stride: Stride, observe: fn(Happening)) -> 
     @ending = :out_of_cycles
   } else if @cycle == @pause {
     @pause = @schedule.land(edit @machine, @cycle, @limit, observe)
+  } else {
+    proof plain_run.nothing_lands(@machine, @schedule.damages, @cycle, 0, @schedule.damages.size)
   }
 
   step
@@ -103,9 +139,13 @@ pub inline fn Run.advance(edit self, stride: Stride, observe: fn(Happening)) -> 
 // Damages a word now, as if the plan had ended with that damage.
 pub fn Run.add_damage(edit self, address: Address) {
   require @ending is none
+  claim @is_of(old @program, (old self).damages() + [Damage { address, cycle: @cycle }], old @limit)
+  claim @cycle == old @cycle and @ending is none
 
+  damage = Damage { address, cycle: @cycle }
+  proof plain_run.one_more_damage(@program, @schedule.damages, damage, @cycle)
   _ = @machine.damage(address, Tag(u32(@schedule.damages.size)))
-  @schedule.damages.push(Damage { address, cycle: @cycle })
+  @schedule.damages.push(damage)
 }
 
 type Schedule {
@@ -113,8 +153,25 @@ type Schedule {
   by_cycle: List<Int>,  // the positions of the planned damages, in the order that they land
   landed: Size = 0,
 }
+  claim @landed <= @by_cycle.size
+  claim every i in 0..@by_cycle.size { 0 <= @by_cycle[i] < @damages.size }
+  claim every i in 0..@by_cycle.size {
+    every j in i + 1..@by_cycle.size {
+      @damages[@by_cycle[i]].cycle < @damages[@by_cycle[j]].cycle
+        or (@damages[@by_cycle[i]].cycle == @damages[@by_cycle[j]].cycle
+          and @by_cycle[i] < @by_cycle[j])
+    }
+  }
+
+// Whether just the damages of earlier cycles have landed, and the rest are waiting.
+spec fn Schedule.has_landed_before(self, cycle: Int) -> Bool {
+  (every i in 0..@by_cycle.size { (i < @landed) == (@damages[@by_cycle[i]].cycle < cycle) })
+    and every index in 0..@damages.size { @damages[index].cycle < cycle or @by_cycle.has(index) }
+}
 
 fn Schedule.new(damages: [Damage]) -> Schedule {
+  claim result.damages == damages and result.has_landed_before(0)
+
   // The sort is stable, so the damages of one cycle stay in the plan's order.
   by_cycle = List.filled_by(damages.size, index => index).sorted_by(index => damages[index].cycle)
   Schedule { damages, by_cycle }
@@ -128,15 +185,38 @@ fn Schedule.land(
   limit: Cycle,
   observe: fn(Happening),
 ) -> Cycle {
+  proved require @has_landed_before(cycle) and cycle < limit
+  claim @damages == old @damages and @has_landed_before(cycle + 1)
+  claim machine == plain_run.landed(old machine, @damages, cycle, @damages.size)
+  claim cycle < result <= limit and every damage in @damages { not cycle < damage.cycle < result }
+
+  // The plain run has gone through `passed` of the damages, looking for this cycle's.
+  spec var passed = 0
+  var pause = limit
   while @by_cycle.get(@landed) is some(index) {
+    invariant pause == limit and 0 <= passed <= @damages.size
+    invariant machine == plain_run.landed(old machine, @damages, cycle, passed)
+    invariant every i in 0..@by_cycle.size {
+      (i < @landed)
+        == (@damages[@by_cycle[i]].cycle < cycle
+          or (@damages[@by_cycle[i]].cycle == cycle and @by_cycle[i] < passed))
+    }
+
     damage = @damages[index]
-    if damage.cycle > cycle { return min(damage.cycle, limit) }
+    if damage.cycle > cycle {
+      pause = min(damage.cycle, limit)
+      break
+    }
+
+    proof plain_run.nothing_lands(old machine, @damages, cycle, passed, index)
+    spec passed = index + 1
     tag = Tag(u32(index))
     observe(:damaged(tag, damage, machine.damage(damage.address, tag)))
     @landed += 1
   }
 
-  limit
+  proof plain_run.nothing_lands(old machine, @damages, cycle, passed, @damages.size)
+  pause
 }
 
 // This is the hot loop. It returns the first step that isn't quiet, or else the last before
