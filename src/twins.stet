@@ -72,7 +72,7 @@ pub spec fn is_twin(damaged: Machine, healthy: Machine) -> Bool {
   agrees_where_clean(damaged.words, healthy.words) and has_same_control(damaged, healthy)
 }
 
-spec fn differs_only_in_tags(first: Machine, second: Machine) -> Bool {
+pub spec fn differs_only_in_tags(first: Machine, second: Machine) -> Bool {
   agrees_where_clean(first.words, second.words)
     and agrees_where_clean(second.words, first.words)
     and has_same_control(first, second)

@@ -1,5 +1,7 @@
 // Judges a run against the undamaged run of the same program.
 import ./machine { Program }
+import ./plain_run
+import ./plain_verdicts { State, Summary, summary }
 import ./session { Cycle, Damage, Finish, Plan, Run, Stride }
 import ./storage { Address }
 
@@ -32,26 +34,52 @@ pub type Standard {
   pub readonly output: List<u32>,  // what the undamaged run prints
   pub readonly limit: Cycle,       // for each judged run
 }
+  claim summary(@program, [], @limit).state is :halted
+  claim summary(@program, [], @limit).output == @output
 
 // There's no standard, since this is how the undamaged run ended.
 pub data DidNotHalt { finish: Finish }
 
 pub fn Standard.new(program: Program, max_cycles: Cycle?) -> Standard fails DidNotHalt {
+  spec undamaged = summary(program, [], max_cycles else 1_000_000)
+  claim succeeds == (undamaged.state is :halted)
+  claim if succeeds {
+    result.program == program and result.limit == (max_cycles else (10 * undamaged.cycles + 1000))
+  }
+
   var run = Run.start(program, Plan { max_cycles: max_cycles else undamaged_limit }, _ => {})
   var output = List<u32>()
   while run.ending is none {
+    invariant run.is_of(program, [], max_cycles else undamaged_limit)
+    invariant is_summed_up(run) and summary_of(run).output == output
+
+    spec start = run.cycle
     if run.advance(Int.max_value(), _ => {}).event is :printed(value) { output.push(value) }
+    proof plain_verdicts.quiet_cycles(program, [], start, run.cycle - 1)
   }
 
+  proof plain_verdicts.stays_ended(program, [], run.cycle, run.limit)
   if run.ending is some(ending) and ending is not :halted {
     fail DidNotHalt { finish: Finish { ending, cycles: run.cycle, machine: run.machine } }
   }
 
   limit = max_cycles else (slowdown_allowed * run.cycle + extra_cycles_allowed)
+  proof plain_verdicts.stays_ended(program, [], run.cycle, limit)
   Standard { program, output, limit }
 }
 
 pub fn Standard.judge(self, damages: [Damage]) -> Judgement {
+  spec run = summary(@program, damages, @limit)
+  claim result.verdict == plain_verdicts.verdict(@program, damages, @limit)
+
+  // The harm: a run is said to have survived, though it stopped short or printed something else.
+  claim if result.verdict is :unnoticed | :recovered {
+    run.state is :halted and run.output == summary(@program, [], @limit).output
+  }
+
+  claim (result.difference is not none) == (result.verdict is :wrong)
+  claim if result.difference is some(first) { is_first_difference(first, run.output, @output) }
+
   Trial.start(self, damages).finish(self)
 }
 
@@ -62,13 +90,38 @@ pub type Trial {
   difference: Difference? = none,
   had_check: Bool = false,
 }
+  claim is_summed_up(@run)
+  claim @printed == summary_of(@run).output.size and @had_check == summary_of(@run).had_check
+
+// Whether it's that run of the standard's program, and has checked all of its output so far.
+pub spec fn Trial.is_of(self, standard: Standard, damages: [Damage]) -> Bool {
+  output = summary_of(@run).output
+  @run.is_of(standard.program, damages, standard.limit)
+    and if @difference is some(first) {
+      first.position < output.size and is_first_difference(first, output, standard.output)
+    } else {
+      agree_before(output.size, output, standard.output)
+    }
+}
 
 pub fn Trial.start(standard: Standard, damages: [Damage]) -> Trial {
+  claim result.is_of(standard, damages) and result.run.cycle == 0
+
   Trial { run: Run.start(standard.program, Plan { damages, max_cycles: standard.limit }, _ => {}) }
 }
 
 pub fn Trial.advance(edit self, standard: Standard, stride: Stride) {
+  proved require @is_of(standard, @run.damages()) and @run.ending is none
+  claim @is_of(standard, (old @run).damages())
+  claim old @run.cycle < @run.cycle <= old @run.cycle + stride
+
   event = @run.advance(stride, _ => {}).event
+  proof plain_verdicts.quiet_cycles(
+    standard.program,
+    @run.damages(),
+    old @run.cycle,
+    @run.cycle - 1,
+  )
   if event is :checked(_, _) { @had_check = true }
   if event is :printed(value) {
     expected = standard.output.get(@printed)
@@ -80,11 +133,40 @@ pub fn Trial.advance(edit self, standard: Standard, stride: Stride) {
   }
 }
 
-pub fn Trial.add_damage(edit self, address: Address) { @run.add_damage(address) }
+pub fn Trial.add_damage(edit self, address: Address) {
+  spec extra = Damage { address, cycle: old @run.cycle }
+  proved require @run.ending is none
+  claim @run.is_of(old @run.program, (old @run).damages() + [extra], old @run.limit)
+  claim summary_of(@run) == summary_of(old @run) and @difference == old @difference
+
+  proof plain_run.one_more_damage(@run.program, @run.damages(), extra, @run.cycle)
+  proof plain_verdicts.sum_up_alike(
+    @run.program,
+    @run.damages() + [extra],
+    @run.damages(),
+    @run.cycle,
+  )
+  @run.add_damage(address)
+}
 
 pub fn Trial.finish(take self, standard: Standard) -> Judgement {
+  spec damages = (old self).run.damages()
+  proved require @is_of(standard, @run.damages())
+  claim result.verdict == plain_verdicts.verdict(standard.program, damages, standard.limit)
+  claim (result.difference is not none) == (result.verdict is :wrong)
+  claim if result.difference is some(first) {
+    is_first_difference(
+      first,
+      summary(standard.program, damages, standard.limit).output,
+      standard.output,
+    )
+  }
+
   var trial = self, waited: Cycle = 0, wait: Stride = first_look_after
   loop {
+    invariant trial.is_of(standard, damages)
+
+    proof plain_verdicts.stays_ended(standard.program, damages, trial.run.cycle, standard.limit)
     match trial.run.ending {
       none if waited < wait => {
         start = trial.run.cycle
@@ -107,12 +189,24 @@ pub fn Trial.finish(take self, standard: Standard) -> Judgement {
 // Runs until the same instruction is next again, for at most that many cycles. If the whole machine
 // is then as it was, and no damage is to come, it can only go around until the limit.
 fn Trial.finds_endless_loop(edit self, standard: Standard, cycles: Int) -> Bool {
+  spec damages = (old @run).damages()
+  proved require @is_of(standard, @run.damages()) and @run.ending is none
+  claim @is_of(standard, damages)
+  claim if result {
+    summary(standard.program, damages, standard.limit).state is :running
+  }
+
   if @run.pause < @run.limit { return false }
   earlier = copy @run.machine
   for _ in 0..cycles {
+    invariant @is_of(standard, damages) and @run.ending is none and @run.cycle >= old @run.cycle
+
     @advance(standard, 1)
     if @run.ending is not none { return false }
-    if @run.machine.pc == earlier.pc { return @run.machine == earlier }
+    if @run.machine.pc != earlier.pc { continue }
+    if @run.machine != earlier { return false }
+    proof plain_verdicts.repeats(standard.program, damages, old @run.cycle, @run.cycle, @run.limit)
+    return true
   }
 
   false
@@ -126,4 +220,29 @@ fn Trial.judge_output(self, standard: Standard) -> Judgement {
   }
 
   Judgement { verdict: if @had_check { :recovered } else { :unnoticed } }
+}
+
+spec fn summary_of(run: Run) -> Summary { summary(run.program, run.damages(), run.cycle) }
+
+// Whether the run's summary ends when and as the run does.
+pub spec fn is_summed_up(run: Run) -> Bool {
+  state: State = match run.ending {
+    none | some(:out_of_cycles) => :running
+    some(:halted) => :halted
+    some(:machine_check(_, _)) => :fatal
+    some(:crashed(_)) => :crashed
+  }
+
+  summary_of(run).state == state and summary_of(run).cycles == run.cycle
+}
+
+spec fn is_first_difference(first: Difference, output: [u32], expected: [u32]) -> Bool {
+  agree_before(first.position, output, expected)
+    and first.printed == output.get(first.position)
+    and first.expected == expected.get(first.position)
+    and first.printed != first.expected
+}
+
+spec fn agree_before(end: Int, output: [u32], expected: [u32]) -> Bool {
+  end <= output.size and end <= expected.size and every at in 0..end { output[at] == expected[at] }
 }
