@@ -80,13 +80,4 @@ pub proof fn one_more_damage(program: Program, damages: [Damage], extra: Damage,
   decreases cycle
 
   if cycle > 0 { one_more_damage(program, damages, extra, cycle - 1) }
-  lands_alike(after(program, damages, cycle), damages, extra, cycle, damages.size)
-}
-
-proof fn lands_alike(before: Machine, damages: [Damage], extra: Damage, cycle: Int, count: Int) {
-  require 0 <= count <= damages.size
-  claim landed(before, damages + [extra], cycle, count) == landed(before, damages, cycle, count)
-  decreases count
-
-  if count > 0 { lands_alike(before, damages, extra, cycle, count - 1) }
 }

@@ -48,8 +48,6 @@ pub fn run(program: Program, plan: Plan, observe: fn(Happening)) -> Finish {
 
   var ongoing = Run.start(program, plan, observe)
   loop {
-    invariant ongoing.is_of(program, plan.damages, plan.max_cycles else Int.max_value())
-
     if ongoing.ending is some(ending) {
       return Finish { ending, cycles: ongoing.cycle, machine: ongoing.machine }
     }
@@ -196,6 +194,8 @@ fn Schedule.land(
   while @by_cycle.get(@landed) is some(index) {
     invariant pause == limit and 0 <= passed <= @damages.size
     invariant machine == plain_run.landed(old machine, @damages, cycle, passed)
+
+    // Just the damages of earlier cycles have landed, and those of this one that it has passed.
     invariant every i in 0..@by_cycle.size {
       (i < @landed)
         == (@damages[@by_cycle[i]].cycle < cycle

@@ -77,7 +77,6 @@ pub proof fn late_damage_misses(
 
   extra = Damage { address, cycle }
   plain_run.one_more_damage(program, damages, extra, cycle)
-  plain_verdicts.sum_up_alike(program, damages + [extra], damages, cycle)
   plain_verdicts.stays_ended(program, damages, cycle, standard.limit)
   plain_verdicts.stays_ended(program, damages + [extra], cycle, standard.limit)
 }

@@ -26,8 +26,6 @@ pub fn default_words(standard: Standard, damages: [Damage]) -> List<Address> {
   var words = Set.of(List.filled_by(standard.program.size, address => u16(address)))
   var base = Trial.start(standard, damages)
   while base.run.ending is none {
-    invariant base.is_of(standard, damages)
-
     access = next_access(base.run.machine)
     if (access.loaded else access.stored) is some(word) { words.add(word) }
     base.advance(standard, 1)
@@ -66,7 +64,7 @@ pub fn take_survey(standard: Standard, damages: [Damage], words: [Address]) -> S
     shortcuts.late_damage_misses(standard, damages, word, end)
   }
 
-  for _, edit spans in survey {
+  for address, edit spans in survey {
     invariant every word: Address { survey.has(word) == words.has(word) }
     invariant every word, others in survey {
       is_surveyed(others, standard, damages, word, end)
@@ -74,6 +72,9 @@ pub fn take_survey(standard: Standard, damages: [Damage], words: [Address]) -> S
     }
 
     extend(edit spans, end - 1, base_verdict)
+
+    // This step makes the proof much quicker.
+    prove are_true(spans, standard, damages, address)
   }
 
   survey

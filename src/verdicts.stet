@@ -140,12 +140,6 @@ pub fn Trial.add_damage(edit self, address: Address) {
   claim summary_of(@run) == summary_of(old @run) and @difference == old @difference
 
   proof plain_run.one_more_damage(@run.program, @run.damages(), extra, @run.cycle)
-  proof plain_verdicts.sum_up_alike(
-    @run.program,
-    @run.damages() + [extra],
-    @run.damages(),
-    @run.cycle,
-  )
   @run.add_damage(address)
 }
 
