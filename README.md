@@ -155,6 +155,13 @@ These are proved for a whole run, of any program with any damages:
 - **Damage makes no silent difference.** The program prints and branches as it does undamaged, until there's a machine check, or it reads error registers that the damage has changed.
 - A run starts at address 0, with no poison, no handler and empty error registers. Each damage lands just before its cycle, in the order given. The run ends at the first halt, crash or fatal check, or else at the cycle limit.
 
-The proofs stop at what each cycle does and tells, which includes each copy and overwrite of poison. Passing that on to the terminal and the report is only tested. So are the values that `set`, `call` and arithmetic write, where a program goes next (other than into or out of the handler), which of two poisoned registers a record names, the report and its outcomes, the assembler, the byte format and the command line. Random programs with random damage are compared with a plain model of the processor, event by event and through the command, and with their own runs under less damage.
+These are proved for verdicts and surveys, of any program with any damages:
+- **A run is never called unnoticed or recovered unless it halted and printed exactly what the undamaged run prints.** Each verdict is the one in the table above, and a wrong run's difference is its first. A run that's stopped early, because it repeats, would have reached the limit.
+- Runs are judged exactly when the undamaged run halts within its limit, and they get the limit that's given above.
+- **For every word and cycle, a survey gives the verdict of a whole run with that damage added last,** as `run --compare` judges it. A word's spans cover each cycle of the base run once, in order, and neighbors of one verdict are joined.
+
+Choosing a survey's words, their order and names, the totals, its speed, and putting verdicts into text are only tested. Random surveys are compared with a run for each word and cycle, and samples of them with `run --compare` through the command.
+
+The other proofs stop at what each cycle does and tells, which includes each copy and overwrite of poison. Passing that on to the terminal and the report is only tested. So are the values that `set`, `call` and arithmetic write, where a program goes next (other than into or out of the handler), which of two poisoned registers a record names, the report and its outcomes, the assembler, the byte format and the command line. Random programs with random damage are compared with a plain model of the processor, event by event and through the command, and with their own runs under less damage.
 
 Outside a cycle, the indexes and sums that the compiler couldn't prove safe are checked at run time.
