@@ -1,23 +1,26 @@
 # Notes
 
 ## Open questions about the spec
-None.
+- With `--keep-newest`, may a new record replace an older one that's graver? The ticket says "oldest first" and makes no exception, but SPEC.md and rule 5 say that a milder error never replaces a graver one. Rule 5 is kept: graver records are passed over, and the oldest of the rest makes way. If all four are graver, the new record is lost. So a handler has to `clear` its checks' records, or they leave no room for those of later loads.
 
 ## Rules that must always hold
 1. A poisoned value never reaches output or decides a branch. Nor is it used in arithmetic, as an address or as an instruction.
 2. A copy of poison is poison, and an overwrite clears it. No other word changes.
 3. The alarm is raised only when the program depends on a damaged value.
 4. Damage that's overwritten before being read never stops the program.
-5. When the error registers are full, a milder error never replaces a graver one, and the loss is flagged.
+5. When the error registers are full, a milder error never replaces a graver one, and the loss is flagged. That holds with `--keep-newest` too.
 6. The report gives each damage the outcome that it really had.
 7. For every word and cycle, a survey gives just the verdict of `run --compare` with the same options and that damage added last.
 8. A run is never called unnoticed or recovered unless it halted and printed exactly what the undamaged run prints.
 9. Judging costs a plain `run` nothing: without `--compare`, it has no default limit and does no extra work.
+10. With `--keep-newest`, a run is just as it is without it until a record arrives while the slots are full. Without it, the ages of records decide nothing, and aren't kept.
 
 ## Other rules
 - "One extra bit per word" binds the report too: a run keeps nothing else for each word. A damaged word's own 32 bits hold the number of the damage, which is how the report tells one error's copies from another's.
 - A copy reads the damage, but doesn't depend on it. Loading poison leaves a mild record in the error registers, and never interrupts the program.
-- When the error registers are full and a new error is no graver than any there, the new one is lost.
+- When the error registers are full and a new error is no graver than any there, the new one is lost. With `--keep-newest`, it's only lost if it's milder than all four.
+- With `--keep-newest`, a new record replaces the oldest one that's no graver, even if a later one is milder still, or is about the same damage. A record's age goes by when it was logged.
+- The report and the trace call a replaced record "milder" if the new one is graver, and "older" if the two are as grave.
 - Arithmetic depends on poison even if its answer is known anyway, as in `xor r1, r1`.
 - Only memory can be damaged. Poison reaches a register by being loaded.
 - Damages are numbered from 1 in the command line's order, and those of one cycle land in that order.
