@@ -30,23 +30,35 @@ pub data Record {
   tag: Tag,       // This is only for the report. No instruction reads it.
 }
 
+// Which record makes way for a new one when the slots are full. It's never a graver one.
+pub type Policy =
+  | keep_gravest  // the first of the mildest, if the new one is graver
+  | keep_newest   // the oldest of those that are no graver than the new one
+
+// What a new record has over the one that it replaces. It's only called newer if it isn't graver.
+pub type Advantage = graver | newer
+
 // What became of a new record.
-pub type Logged = stored(Slot) | replaced(Slot, Record) | dropped
+pub type Logged = stored(Slot) | replaced(Slot, Record, Advantage) | dropped
 
 pub type Bank {
   pub readonly slots: [Record?; slot_count] = [none; slot_count],
   pub readonly has_lost: Bool = false,
+  pub readonly policy: Policy,
+
+  // The slots in the order that they were last filled, which only `keep_newest` keeps track of.
+  // With a timestamp for each, a machine that logs in an endless loop would never repeat.
+  pub readonly oldest_first: [Slot; slot_count] = [0, 1, 2, 3],
 }
 
-pub fn Bank.new() -> Bank { Bank {} }
+pub fn Bank.new(policy: Policy = :keep_gravest) -> Bank { Bank { policy } }
 
-// Puts the record in the first empty slot. If there's none, it replaces the first of the mildest
-// records, provided that it's graver.
+// Puts the record in the first empty slot. If there's none, the policy says which it replaces.
 pub fn Bank.log(edit self, record: Record) -> Logged {
-  // A record is only ever replaced by a graver one, and only if none is milder and no slot is
-  // empty.
+  // With `keep_gravest`, a record is only ever replaced by a graver one, and only if none is milder
+  // and no slot is empty.
   claim every slot in 0..slot_count {
-    if @slots[slot] != (old @slots)[slot] {
+    if @policy is :keep_gravest and @slots[slot] != (old @slots)[slot] {
       @slots[slot] == record
         and level((old @slots)[slot]) < level(record)
         and every other in 0..slot_count { level((old @slots)[slot]) <= level((old @slots)[other]) }
@@ -60,7 +72,7 @@ pub fn Bank.log(edit self, record: Record) -> Logged {
   // The answer tells the whole change. The new record is dropped only if none is milder.
   claim match result {
     :stored(slot) => (old @slots)[slot] is none and @is_same_but(old self, slot, record)
-    :replaced(slot, lost) => (old @slots)[slot] == lost and @is_same_but(old self, slot, record)
+    :replaced(slot, lost, _) => (old @slots)[slot] == lost and @is_same_but(old self, slot, record)
     :dropped => @slots == old @slots
       and every slot in 0..slot_count { level(@slots[slot]) >= level(record) }
   }
@@ -71,7 +83,10 @@ pub fn Bank.log(edit self, record: Record) -> Logged {
     (old @slots)[slot] is none or @slots[slot] == (old @slots)[slot]
   }
 
-  // It takes the first empty slot, or else the first of the mildest.
+  // The harm: a milder error pushes out a graver one.
+  claim every slot in 0..slot_count { level(@slots[slot]) >= level((old @slots)[slot]) }
+
+  // It takes the first empty slot, or else the one that the policy gives up.
   claim @has_logged(old self, record, result)
 
   var mildest: Slot = 0
@@ -80,14 +95,37 @@ pub fn Bank.log(edit self, record: Record) -> Logged {
   }
 
   held = @slots[mildest] else {
-    @slots[mildest] = record
+    @fill(mildest, record)
     return :stored(mildest)
   }
 
   @has_lost = true
+  if @policy is :keep_newest { return @replace_oldest(record) }
   if record.severity.level <= held.severity.level { return :dropped }
-  @slots[mildest] = record
-  :replaced(mildest, held)
+  @fill(mildest, record)
+  :replaced(mildest, held, :graver)
+}
+
+// A graver record is passed over, however old it is.
+fn Bank.replace_oldest(edit self, record: Record) -> Logged {
+  for slot in copy @oldest_first {
+    if @slots[slot] is some(held) and held.severity.level <= record.severity.level {
+      @fill(slot, record)
+      return :replaced(slot, held, if held.severity == record.severity { :newer } else { :graver })
+    }
+  }
+
+  :dropped
+}
+
+fn Bank.fill(edit self, slot: Slot, record: Record) {
+  @slots[slot] = record
+  if @policy is :keep_gravest { return }
+
+  // The slot moves to the end, and the others keep their order.
+  for at in 1..slot_count {
+    if @oldest_first[at - 1] == slot { @oldest_first.swap(at - 1, at) }
+  }
 }
 
 pub fn Bank.clear(edit self, slot: Slot) {
@@ -128,14 +166,42 @@ pub spec fn Bank.has_logged(self, before: Bank, record: Record, logged: Logged) 
       and before.is_first_of_mildest(slot)
       and @is_same_but(before, slot, record)
       and @has_lost == before.has_lost
-    :replaced(slot, lost) => before.slots[slot] == lost
-      and level(lost) < level(record)
-      and before.is_first_of_mildest(slot)
+    :replaced(slot, lost, advantage) => before.slots[slot] == lost
+      and before.makes_way(slot, record)
+      and (advantage is :graver) == (level(lost) < level(record))
       and @is_same_but(before, slot, record)
       and @has_lost
     :dropped => @slots == before.slots
       and @has_lost
-      and every slot in 0..slot_count { level(before.slots[slot]) >= level(record) }
+      and every slot in 0..slot_count { not before.may_replace(slot, record) }
+  }
+}
+
+spec fn Bank.may_replace(self, slot: Slot, record: Record) -> Bool {
+  match @policy {
+    :keep_gravest => level(@slots[slot]) < level(record)
+    :keep_newest => level(@slots[slot]) <= level(record)
+  }
+}
+
+// Whether the slots are full, and this is the one that the record has to take.
+spec fn Bank.makes_way(self, slot: Slot, record: Record) -> Bool {
+  @is_full() and @may_replace(slot, record) and match @policy {
+    :keep_gravest => @is_first_of_mildest(slot)
+    :keep_newest => every other in 0..slot_count {
+      other == slot or not @may_replace(other, record) or @is_older(slot, other)
+    }
+  }
+}
+
+pub spec fn Bank.is_full(self) -> Bool {
+  every slot in 0..slot_count { @slots[slot] is not none }
+}
+
+spec fn Bank.is_older(self, slot: Slot, other: Slot) -> Bool {
+  any at in 0..slot_count {
+    @oldest_first[at] == slot
+      and any later in 0..slot_count { at < later and @oldest_first[later] == other }
   }
 }
 

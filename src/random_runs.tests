@@ -131,7 +131,7 @@ fn diary_line(entry: Entry) -> Text {
     :erased(place) => "erased {place}"
     :covered(place, tag) => "covered {place} by {u32(tag)}"
     :used(record, _) => "used {record.place}"
-    :record_replaced(tag) => "record replaced by {u32(tag)}"
+    :record_replaced(tag, _) => "record replaced by {u32(tag)}"
   }
 
   "{entry.cycle}: {what}"

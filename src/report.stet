@@ -155,15 +155,16 @@ fn incident_text(incident: Incident) -> Text {
       need = "{use_name(record.cause)} needs {place_name(record.place)}"
       "MACHINE CHECK: {need} ({record.severity.name}, {logged_text(logged)})"
     }
-    :record_replaced(tag) =>
-      "its record is lost, to make room for a graver one of {damage_name(tag)}"
+    :record_replaced(tag, advantage) =>
+      "its record is lost, to make room for a {advantage.name} one of {damage_name(tag)}"
   }
 }
 
 fn logged_text(logged: Logged) -> Text {
   match logged {
     :stored(slot) => "logged in slot {slot}"
-    :replaced(slot, _) => "replacing a milder record in slot {slot}"
+    :replaced(slot, _, :graver) => "replacing a milder record in slot {slot}"
+    :replaced(slot, _, :newer) => "replacing an older record in slot {slot}"
     :dropped => "lost: the slots are full"
   }
 }

@@ -1,5 +1,5 @@
 // Follows each damage through a run, by the tags in the events, and says how it turned out.
-import ./bank { Logged, Record }
+import ./bank { Advantage, Logged, Record }
 import ./session { Damage, Happening, Step }
 import ./storage { Place, Storage, Tag, place_count }
 
@@ -24,7 +24,7 @@ pub type Incident =
   | erased(Place)
   | covered(Place, Tag)
   | used(Record, Logged)
-  | record_replaced(Tag)
+  | record_replaced(Tag, Advantage)
 
 pub data Entry {
   position: Size,  // how many of its story's entries come before it
@@ -76,7 +76,7 @@ pub fn Story.highlights(self) -> List<Entry> {
 fn Story.add(edit self, cycle: Int, step: Step?, incident: Incident) {
   entry = Entry { position: @opening.size + @omitted + @closing.size, cycle, step, incident }
   match incident {
-    :landed(_) | :record_replaced(_) => {}
+    :landed(_) | :record_replaced(_, _) => {}
     :copied(_, _, _) => @was_copied = true
     :erased(_) | :covered(_, _) => @last_removal = entry
     :used(record, _) => {
@@ -134,13 +134,15 @@ pub fn each_incident(happening: Happening, visit: fn(Tag, Incident)) {
           visit(other, :covered(poison.to, poison.tag))
         }
 
-        if poison.logged is some(:replaced(_, lost)) {
-          visit(lost.tag, :record_replaced(poison.tag))
+        if poison.logged is some(:replaced(_, lost, advantage)) {
+          visit(lost.tag, :record_replaced(poison.tag, advantage))
         }
       }
       :checked(record, logged) => {
         visit(record.tag, :used(record, logged))
-        if logged is :replaced(_, lost) { visit(lost.tag, :record_replaced(record.tag)) }
+        if logged is :replaced(_, lost, advantage) {
+          visit(lost.tag, :record_replaced(record.tag, advantage))
+        }
       }
     }
   }
