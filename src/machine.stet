@@ -1,7 +1,7 @@
 // The processor: it carries out one instruction a cycle, and raises machine checks.
 part twins
 
-import ./bank { Bank, Cause, Logged, Record, level, slot_count, visible }
+import ./bank { Bank, Cause, Logged, Policy, Record, level, slot_count, visible }
 import ./decide { Action, Counter, Field, Mistake, agrees_where_clean, holds_alike }
 import ./manual { depends_on }
 import ./storage { Address, Place, Storage, Tag, Word, memory_words, register }
@@ -9,9 +9,12 @@ import ./storage { Address, Place, Storage, Tag, Word, memory_words, register }
 // A program's words, which are loaded at address 0.
 pub type Program = List<u32> where it.size <= memory_words
 
+// All that a machine starts from.
+pub data Setup { program: Program, policy: Policy = :keep_gravest }
+
 pub type Machine {
   pub readonly words: Storage,
-  pub readonly errors: Bank = Bank.new(),
+  pub readonly errors: Bank,
   pub readonly pc: Counter = 0,
   pub readonly handler: Address? = none,
 
@@ -37,16 +40,20 @@ pub data PoisonCopy {
   logged: Logged?,  // Only a load from memory is logged.
 }
 
-pub fn Machine.new(program: Program) -> Machine {
+pub fn Machine.new(setup: Setup) -> Machine {
   // A machine starts with its program, and with no poison, no records and no handler.
-  claim every place: Place { result.words.get(place) == :clean(program.get(place) else 0) }
+  claim every place: Place {
+    result.words.get(place) == :clean(setup.program.get(place) else 0)
+  }
+
   claim result.pc == 0 and result.handler is none and result.interrupted is none
   claim not result.errors.has_lost
     and every slot in 0..slot_count { result.errors.slots[slot] is none }
+  claim result.errors.policy == setup.policy
 
   var words = Storage.new()
-  for address, bits in program { words.set(address, :clean(bits)) }
-  Machine { words }
+  for address, bits in setup.program { words.set(address, :clean(bits)) }
+  Machine { words, errors: Bank.new(setup.policy) }
 }
 
 // Poisons a word of memory, which the processor doesn't notice. Returns the poison that was there.

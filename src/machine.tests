@@ -7,7 +7,7 @@ fn op(op: Op, a: u8 = 0, number: u16 = 0) -> Instruction { Instruction { op, a, 
 
 // Returns a machine whose word 100 is damaged.
 fn damaged_machine(code: [Instruction]) -> Machine {
-  var machine = Machine.new(code.map(instruction => instruction.encode()))
+  var machine = Machine.new(Setup { program: code.map(instruction => instruction.encode()) })
   _ = machine.damage(data_word, tag)
   machine
 }
@@ -96,7 +96,7 @@ test "returning from a handler that isn't running is a mistake" {
 test "a program can run off the end of memory" {
   var program = List.filled(memory_words, op(:call, 1, 65535).encode())
   program[65535] = op(:set).encode()
-  var machine = Machine.new(program)
+  var machine = Machine.new(Setup { program })
   machine.step_times(2)
   expect machine.words.get(register(1)) == :clean(1)
   expect machine.step() == :crashed(:bad_address(65536))

@@ -4,6 +4,7 @@ import io
 import system
 import ./assembler { Assembly, Labels }
 import ./image
+import ./machine { Setup }
 import ./report
 import ./session { Cycle, Damage, Ending, Plan }
 import ./storage { Address, memory_words }
@@ -22,12 +23,14 @@ data RunOptions {
   trace: Bool,         // print every cycle as it's run
   max_cycles: Cycle?,  // stop after N cycles
   compare: Bool,       // judge the run against the undamaged run
+  keep_newest: Bool,   // let old records make way for new ones when the error slots are full
 }
 
 data SurveyOptions {
   words: List<Text>,   // survey just these, as in 12 or prices..prices+2
   damage: List<Text>,  // poison a word in every run, as in 12@0 or total+1@30
   max_cycles: Cycle?,  // stop each run after N cycles
+  keep_newest: Bool,   // let old records make way for new ones when the error slots are full
 }
 
 data AssembleOptions {
@@ -103,11 +106,8 @@ fn perform(command: Command) -> u8 {
 fn run(file: cli.File, options: RunOptions) -> Ending {
   assembly = read_program(file)
   damages = options.damage.map(text => parse_damage(text, assembly.labels))
-  standard: Standard? = if options.compare {
-    Standard.new(assembly.program, options.max_cycles)
-  } else {
-    none
-  }
+  setup = setup_of(assembly, options.keep_newest)
+  standard: Standard? = if options.compare { Standard.new(setup, options.max_cycles) } else { none }
 
   plan = Plan {
     damages,
@@ -116,7 +116,7 @@ fn run(file: cli.File, options: RunOptions) -> Ending {
   }
 
   var stories = Stories.new(plan.damages), flushed_at: Cycle = 0
-  finish = session.run(assembly.program, plan, happening => {
+  finish = session.run(setup, plan, happening => {
     stories.observe(happening)
     if options.trace { Console.print(report.trace_line(happening)) }
     :ran(step) = happening else return
@@ -142,9 +142,16 @@ fn print_survey(file: cli.File, options: SurveyOptions) {
   assembly = read_program(file)
   damages = options.damage.map(text => parse_damage(text, assembly.labels))
   chosen = parse_words(options.words, assembly.labels)
-  standard = Standard.new(assembly.program, options.max_cycles)
+  standard = Standard.new(setup_of(assembly, options.keep_newest), options.max_cycles)
   words = if options.words.is_empty() { survey.default_words(standard, damages) } else { chosen }
   print(report.survey_text(survey.take_survey(standard, damages, words), assembly))
+}
+
+fn setup_of(assembly: Assembly, keep_newest: Bool) -> Setup {
+  Setup {
+    program: assembly.program,
+    policy: if keep_newest { :keep_newest } else { :keep_gravest },
+  }
 }
 
 fn print(text: Str) {

@@ -1,25 +1,25 @@
 // A run as the claims see it: one cycle at a time, with no sorting, no hot loop and no end.
-import ./machine { Event, Machine, Program }
+import ./machine { Event, Machine, Setup }
 import ./session { Damage }
 import ./storage { Place, Tag }
 
 // The machine after that many cycles.
-pub spec fn after(program: Program, damages: [Damage], cycles: Int) -> Machine {
+pub spec fn after(setup: Setup, damages: [Damage], cycles: Int) -> Machine {
   decreases cycles
 
-  if cycles <= 0 { return Machine.new(program) }
+  if cycles <= 0 { return Machine.new(setup) }
   machine.stepped(
-    landed(after(program, damages, cycles - 1), damages, cycles - 1, damages.size)
+    landed(after(setup, damages, cycles - 1), damages, cycles - 1, damages.size)
   ).machine
 }
 
 // The machine that a cycle's instruction meets, once that cycle's damage has landed.
-pub spec fn during(program: Program, damages: [Damage], cycle: Int) -> Machine {
-  landed(after(program, damages, cycle), damages, cycle, damages.size)
+pub spec fn during(setup: Setup, damages: [Damage], cycle: Int) -> Machine {
+  landed(after(setup, damages, cycle), damages, cycle, damages.size)
 }
 
-pub spec fn event(program: Program, damages: [Damage], cycle: Int) -> Event {
-  machine.stepped(during(program, damages, cycle)).event
+pub spec fn event(setup: Setup, damages: [Damage], cycle: Int) -> Event {
+  machine.stepped(during(setup, damages, cycle)).event
 }
 
 // Lands those of the first `count` damages that are due in the cycle, in order.
@@ -61,16 +61,16 @@ pub proof fn landing_poisons(before: Machine, damages: [Damage], cycle: Int, cou
 }
 
 // One more damage at the end of the list changes nothing before its cycle, and lands last in it.
-pub proof fn one_more_damage(program: Program, damages: [Damage], extra: Damage, cycle: Int) {
+pub proof fn one_more_damage(setup: Setup, damages: [Damage], extra: Damage, cycle: Int) {
   require 0 <= cycle <= extra.cycle
 
   spec more = damages + [extra]
-  spec usual = during(program, damages, cycle)
+  spec usual = during(setup, damages, cycle)
   claim every earlier in 0..cycle {
-    event(program, more, earlier) == event(program, damages, earlier)
+    event(setup, more, earlier) == event(setup, damages, earlier)
   }
 
-  claim during(program, more, cycle)
+  claim during(setup, more, cycle)
     == if cycle < extra.cycle {
       usual
     } else {
@@ -79,5 +79,5 @@ pub proof fn one_more_damage(program: Program, damages: [Damage], extra: Damage,
 
   decreases cycle
 
-  if cycle > 0 { one_more_damage(program, damages, extra, cycle - 1) }
+  if cycle > 0 { one_more_damage(setup, damages, extra, cycle - 1) }
 }

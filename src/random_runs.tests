@@ -1,7 +1,7 @@
 // Whole runs of random programs, against the model and against the same program left undamaged.
 import random
 import ./isa { Instruction, Op }
-import ./machine { Program }
+import ./machine { Setup }
 import ./model
 import ./session { Damage, Finish, Plan }
 import ./stories { Entry, Outcome, Stories, Story }
@@ -13,7 +13,7 @@ pub const max_cycles = 80
 // These are drawn more often, so that poison gets around and the error registers fill up.
 const copies: List<Op> = [:load, :load, :load, :store, :store, :move, :set]
 
-pub data Trial { program: Program, damages: List<Damage> }
+pub data Trial { setup: Setup, damages: List<Damage> }
 
 data Observed {
   output: List<Int>,
@@ -45,7 +45,7 @@ pub fn draw_trial(edit rng: random.Rng, ops: [Op]) -> Trial {
     Damage { address: u16(address), cycle: rng.below(12) }
   })
 
-  Trial { program, damages }
+  Trial { setup: Setup { program }, damages }
 }
 
 fn draw_instruction(edit rng: random.Rng, ops: [Op]) -> Instruction {
@@ -60,9 +60,9 @@ fn draw_instruction(edit rng: random.Rng, ops: [Op]) -> Instruction {
   Instruction { op, a: u8(rng.below(4)), b: u8(rng.below(4)), number: u16(number), adds_b }
 }
 
-fn observe(program: Program, damages: [Damage]) -> Observed {
+fn observe(setup: Setup, damages: [Damage]) -> Observed {
   var stories = Stories.new(damages), output = List<Int>(), output_before_check: Size? = none
-  finish = session.run(program, Plan { damages, max_cycles }, happening => {
+  finish = session.run(setup, Plan { damages, max_cycles }, happening => {
     stories.observe(happening)
     :ran(step) = happening else return
     if step.event is :printed(value) { output.push(value) }
@@ -83,11 +83,11 @@ table ending_name(ending: session.Ending) -> Str {
 
 pub fn run_model(trial: Trial) -> model.Model {
   hits = trial.damages.map(damage => (Int(damage.address), Int(damage.cycle)))
-  model.run(trial.program, hits, max_cycles)
+  model.run(trial.setup.program, hits, max_cycles)
 }
 
 fn expect_same_as_model(trial: Trial) -> Observed {
-  real = observe(trial.program, trial.damages)
+  real = observe(trial.setup, trial.damages)
   plain = run_model(trial)
   machine = real.finish.machine
   expect real.output == plain.output
@@ -159,8 +159,8 @@ test "until a machine check, damage makes no difference" (seed: u64) {
   var rng = random.new(seed)
   ops = Op.all.filter(op => op is not :severity | :cause | :site | :place | :lost)
   trial = draw_trial(edit rng, ops)
-  healthy = observe(trial.program, [])
-  damaged = observe(trial.program, trial.damages)
+  healthy = observe(trial.setup, [])
+  damaged = observe(trial.setup, trial.damages)
   expect healthy.output_before_check is none
   if damaged.output_before_check is some(size) {
     expect damaged.output[..size] == healthy.output.first_items(size)
@@ -172,9 +172,9 @@ test "until a machine check, damage makes no difference" (seed: u64) {
 test "a run is the same without the damage that was overwritten unread" (seed: u64) {
   var rng = random.new(seed)
   trial = draw_trial(edit rng, Op.all)
-  healthy = observe(trial.program, [])
+  healthy = observe(trial.setup, [])
   for damage in trial.damages {
-    damaged = observe(trial.program, [damage])
+    damaged = observe(trial.setup, [damage])
     if damaged.stories[0].outcome() == :overwritten {
       expect_same_run(damaged, healthy)
       expect damaged.finish.machine == healthy.finish.machine
@@ -189,7 +189,7 @@ fn expect_unread_damage_is_harmless(edit rng: random.Rng) -> (Observed, Size) {
   trial = draw_trial(edit rng, Op.all)
   plain = run_model(trial)
   var unread = List<Damage>()
-  for address in 0..trial.program.size {
+  for address in 0..trial.setup.program.size {
     for cycle in 0..plain.cycles {
       if plain.overwrites_unread(address, cycle) and rng.below(2) == 0 {
         unread.push(Damage { address: u16(address), cycle })
@@ -198,8 +198,8 @@ fn expect_unread_damage_is_harmless(edit rng: random.Rng) -> (Observed, Size) {
   }
 
   rng.shuffle(edit unread)
-  spared = observe(trial.program, trial.damages)
-  damaged = observe(trial.program, trial.damages + unread)
+  spared = observe(trial.setup, trial.damages)
+  damaged = observe(trial.setup, trial.damages + unread)
   expect_same_run(damaged, spared)
   expect damaged.finish.machine == spared.finish.machine
   expect damaged.stories[trial.damages.size..].all(

@@ -1,4 +1,5 @@
 import ./assembler
+import ./machine { Setup }
 import ./model
 import ./session { Damage, Plan }
 import ./stories { Stories }
@@ -10,8 +11,11 @@ fn tell_first_story(source: Str) -> (List<Text>, model.Model) {
   program = assembler.assemble(source).program
   damages: List<Damage> = [Damage { address: 200, cycle: 0 }, Damage { address: 201, cycle: 0 }]
   var stories = Stories.new(damages)
-  finish =
-    session.run(program, Plan { damages, max_cycles }, happening => stories.observe(happening))
+  finish = session.run(
+    Setup { program },
+    Plan { damages, max_cycles },
+    happening => stories.observe(happening),
+  )
   report = text(finish, ["first", "second"], stories.finish(finish.machine.words))
   story = report.split_text("\n\n").get(1) else panic("a story follows the ending")
   (story.lines().map(line => "{line}"), model.run(program, [(200, 0), (201, 0)], max_cycles))

@@ -3,7 +3,7 @@ part whole_runs
 
 import ./bank { Cause }
 import ./decide { Counter, Mistake }
-import ./machine { Event, Machine, Program }
+import ./machine { Event, Machine, Setup }
 import ./manual
 import ./plain_run
 import ./storage { Address, Place, Tag, Word, memory_words }
@@ -31,22 +31,22 @@ pub type Ending = halted | machine_check(Cause, Tag) | crashed(Mistake) | out_of
 
 pub data Finish { ending: Ending, cycles: Cycle, machine: Machine }
 
-pub fn run(program: Program, plan: Plan, observe: fn(Happening)) -> Finish {
+pub fn run(setup: Setup, plan: Plan, observe: fn(Happening)) -> Finish {
   // It leaves the machine as the plain run does.
-  claim result.machine == plain_run.after(program, plan.damages, result.cycles)
+  claim result.machine == plain_run.after(setup, plan.damages, result.cycles)
 
   // It ends at the first cycle that ends a program, or else at the limit.
   claim every cycle in 0..result.cycles - 1 {
-    ending_of(plain_run.event(program, plan.damages, cycle)) is none
+    ending_of(plain_run.event(setup, plan.damages, cycle)) is none
   }
 
-  claim result.ending == (last_ending(program, plan.damages, result.cycles) else :out_of_cycles)
+  claim result.ending == (last_ending(setup, plan.damages, result.cycles) else :out_of_cycles)
   claim result.cycles <= (plan.max_cycles else Int.max_value())
   claim if result.ending is :out_of_cycles {
     result.cycles == (plan.max_cycles else Int.max_value())
   }
 
-  var ongoing = Run.start(program, plan, observe)
+  var ongoing = Run.start(setup, plan, observe)
   loop {
     if ongoing.ending is some(ending) {
       return Finish { ending, cycles: ongoing.cycle, machine: ongoing.machine }
@@ -65,21 +65,21 @@ pub type Run {
   pub readonly pause: Cycle,  // the next damage's cycle, or else the limit
   pub readonly ending: Ending? = none,
   schedule: Schedule,
-  pub readonly program: ProofOnly<Program>,
+  pub readonly setup: ProofOnly<Setup>,
 }
   // It's where the plain run is, and it ends at the first cycle that ends a program.
   claim @cycle <= @limit
   claim every cycle in 0..@cycle - 1 {
-    ending_of(plain_run.event(@program, @schedule.damages, cycle)) is none
+    ending_of(plain_run.event(@setup, @schedule.damages, cycle)) is none
   }
 
   claim if @ending is some(ending) {
-    @machine == plain_run.after(@program, @schedule.damages, @cycle)
-      and ending == (last_ending(@program, @schedule.damages, @cycle) else :out_of_cycles)
+    @machine == plain_run.after(@setup, @schedule.damages, @cycle)
+      and ending == (last_ending(@setup, @schedule.damages, @cycle) else :out_of_cycles)
       and (ending is not :out_of_cycles or @cycle == @limit)
   } else {
-    @machine == plain_run.during(@program, @schedule.damages, @cycle)
-      and last_ending(@program, @schedule.damages, @cycle) is none
+    @machine == plain_run.during(@setup, @schedule.damages, @cycle)
+      and last_ending(@setup, @schedule.damages, @cycle) is none
       and @cycle < @pause <= @limit
       and @schedule.has_landed_before(@cycle + 1)
       and every damage in @schedule.damages { not @cycle < damage.cycle < @pause }
@@ -87,36 +87,36 @@ pub type Run {
 
 pub spec fn Run.damages(self) -> [Damage] { @schedule.damages }
 
-pub spec fn Run.is_of(self, program: Program, damages: [Damage], limit: Int) -> Bool {
-  @program == program and @damages() == damages and @limit == limit
+pub spec fn Run.is_of(self, setup: Setup, damages: [Damage], limit: Int) -> Bool {
+  @setup == setup and @damages() == damages and @limit == limit
 }
 
-pub fn Run.start(program: Program, plan: Plan, observe: fn(Happening)) -> Run {
-  claim result.is_of(program, plan.damages, plan.max_cycles else Int.max_value())
+pub fn Run.start(setup: Setup, plan: Plan, observe: fn(Happening)) -> Run {
+  claim result.is_of(setup, plan.damages, plan.max_cycles else Int.max_value())
   claim result.cycle == 0
 
-  var machine = Machine.new(program), schedule = Schedule.new(plan.damages)
+  var machine = Machine.new(setup), schedule = Schedule.new(plan.damages)
   limit = plan.max_cycles else Int.max_value()
   pause = if limit == 0 { 0 } else { schedule.land(edit machine, 0, limit, observe) }
   ending: Ending? = if limit == 0 { :out_of_cycles } else { none }
-  Run { machine, limit, pause, ending, schedule, program: proof_only(program) }
+  Run { machine, limit, pause, ending, schedule, setup: proof_only(setup) }
 }
 
 // Runs up to `stride` cycles, and returns the last. Those before it were quiet.
 pub inline fn Run.advance(edit self, stride: Stride, observe: fn(Happening)) -> Step {
   require @ending is none
-  claim @is_of(old @program, (old self).damages(), old @limit)
+  claim @is_of(old @setup, (old self).damages(), old @limit)
   claim old @cycle < @cycle <= old @cycle + stride
-  claim result.event == plain_run.event(@program, @damages(), @cycle - 1)
+  claim result.event == plain_run.event(@setup, @damages(), @cycle - 1)
   claim every cycle in (old @cycle)..@cycle - 1 {
-    plain_run.event(@program, @damages(), cycle) is :quiet
+    plain_run.event(@setup, @damages(), cycle) is :quiet
   }
 
   step = run_until_event(
     edit @machine,
     @cycle,
     @cycle + min(stride, @pause - @cycle),
-    @program,
+    @setup,
     proof_only(@schedule.damages),
   )
   @cycle = step.cycle + 1
@@ -137,11 +137,11 @@ pub inline fn Run.advance(edit self, stride: Stride, observe: fn(Happening)) -> 
 // Damages a word now, as if the plan had ended with that damage.
 pub fn Run.add_damage(edit self, address: Address) {
   require @ending is none
-  claim @is_of(old @program, (old self).damages() + [Damage { address, cycle: @cycle }], old @limit)
+  claim @is_of(old @setup, (old self).damages() + [Damage { address, cycle: @cycle }], old @limit)
   claim @cycle == old @cycle and @ending is none
 
   damage = Damage { address, cycle: @cycle }
-  proof plain_run.one_more_damage(@program, @schedule.damages, damage, @cycle)
+  proof plain_run.one_more_damage(@setup, @schedule.damages, damage, @cycle)
   _ = @machine.damage(address, Tag(u32(@schedule.damages.size)))
   @schedule.damages.push(damage)
 }
@@ -220,25 +220,25 @@ fn Schedule.land(
 }
 
 // This is the hot loop. It returns the first step that isn't quiet, or else the last before
-// `pause`. The program and the damages are only there for the claims, and cost nothing.
+// `pause`. The setup and the damages are only there for the claims, and cost nothing.
 fn run_until_event(
   edit machine: Machine,
   start: Cycle,
   pause: Cycle,
-  program: ProofOnly<Program>,
+  setup: ProofOnly<Setup>,
   damages: ProofOnly<List<Damage>>,
 ) -> Step {
   require start < pause
-  proved require machine == plain_run.during(program, damages, start)
+  proved require machine == plain_run.during(setup, damages, start)
   proved require every damage in damages { not start < damage.cycle < pause }
   claim start <= result.cycle < pause
-  claim machine == plain_run.after(program, damages, result.cycle + 1)
-  claim result.event == plain_run.event(program, damages, result.cycle)
-  claim every cycle in start..result.cycle { plain_run.event(program, damages, cycle) is :quiet }
+  claim machine == plain_run.after(setup, damages, result.cycle + 1)
+  claim result.event == plain_run.event(setup, damages, result.cycle)
+  claim every cycle in start..result.cycle { plain_run.event(setup, damages, cycle) is :quiet }
 
   var cycle = start
   loop {
-    invariant start <= cycle < pause and machine == plain_run.during(program, damages, cycle)
+    invariant start <= cycle < pause and machine == plain_run.during(setup, damages, cycle)
 
     // The instruction is noted first, since it may overwrite itself.
     pc = machine.pc
@@ -266,6 +266,6 @@ fn ending_of(event: Event) -> Ending? {
   }
 }
 
-spec fn last_ending(program: Program, damages: [Damage], cycles: Int) -> Ending? {
-  if cycles <= 0 { none } else { ending_of(plain_run.event(program, damages, cycles - 1)) }
+spec fn last_ending(setup: Setup, damages: [Damage], cycles: Int) -> Ending? {
+  if cycles <= 0 { none } else { ending_of(plain_run.event(setup, damages, cycles - 1)) }
 }

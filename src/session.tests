@@ -3,8 +3,12 @@ import ./assembler
 // Word 4 is stored in cycle 0, loaded in cycle 1 and printed in cycle 2.
 const store_then_print = "store r0, [4]\nload r1, [4]\nout r1\nhalt"
 
+fn assembled() -> Setup {
+  Setup { program: assembler.assemble(store_then_print).program }
+}
+
 fn ending_with(take plan: Plan) -> (Ending, Int) {
-  finish = run(assembler.assemble(store_then_print).program, plan, _ => {})
+  finish = run(assembled(), plan, _ => {})
   (finish.ending, finish.cycles)
 }
 
@@ -31,7 +35,7 @@ test "quiet cycles are shown only as often as they're asked for" {
   (stride, expected): (Stride, List<Int>) =
     each((Int.max_value(), [2, 3]), (2, [1, 2, 3]), (1, [0, 1, 2, 3]))
   var cycles = List<Int>()
-  _ = run(assembler.assemble(store_then_print).program, Plan { stride }, happening => {
+  _ = run(assembled(), Plan { stride }, happening => {
     if happening is :ran(step) { cycles.push(step.cycle) }
   })
 
@@ -39,10 +43,10 @@ test "quiet cycles are shown only as often as they're asked for" {
 }
 
 test "a copy of a run takes more damage as if the plan had ended with it" {
-  program = assembler.assemble(store_then_print).program
+  setup = assembled()
   cycle = each(0..3)
   damages: List<Damage> = [hit(2), hit(each(0..3))]
-  var original = Run.start(program, Plan { damages }, _ => {})
+  var original = Run.start(setup, Plan { damages }, _ => {})
   for _ in 0..cycle {
     _ = original.advance(1, _ => {})
   }
@@ -55,7 +59,7 @@ test "a copy of a run takes more damage as if the plan had ended with it" {
       _ = rest.advance(9, _ => {})
     }
 
-    planned = run(program, Plan { damages: all_damages }, _ => {})
+    planned = run(setup, Plan { damages: all_damages }, _ => {})
     expect rest.ending == planned.ending and rest.cycle == planned.cycles
     expect rest.machine == planned.machine
   }

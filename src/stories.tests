@@ -1,4 +1,5 @@
 import ./assembler
+import ./machine { Setup }
 import ./session { Plan }
 import ./storage { register }
 
@@ -10,8 +11,8 @@ fn stories_of(source: Str, hits: [(u16, Int)]) -> List<Story> {
   }
 
   var stories = Stories.new(plan.damages)
-  finish =
-    session.run(assembler.assemble(source).program, plan, happening => stories.observe(happening))
+  setup = Setup { program: assembler.assemble(source).program }
+  finish = session.run(setup, plan, happening => stories.observe(happening))
   stories.finish(finish.machine.words)
 }
 

@@ -4,7 +4,7 @@
 // last access share one verdict. If the next access is a read, one run from there finds it. If it's
 // an overwrite, or there's none, it's the base run's.
 import ./decide
-import ./machine { Machine, Program }
+import ./machine { Machine }
 import ./manual
 import ./plain_verdicts { summary }
 import ./session { Cycle, Damage, Plan, Run }
@@ -23,7 +23,7 @@ data Access { fetched: Address?, loaded: Address? = none, stored: Address? = non
 
 // Returns the program's words, and any other that the base run loads or stores, in rising order.
 pub fn default_words(standard: Standard, damages: [Damage]) -> List<Address> {
-  var words = Set.of(List.filled_by(standard.program.size, address => u16(address)))
+  var words = Set.of(List.filled_by(standard.setup.program.size, address => u16(address)))
   var base = Trial.start(standard, damages)
   while base.run.ending is none {
     access = next_access(base.run.machine)
@@ -35,7 +35,7 @@ pub fn default_words(standard: Standard, damages: [Damage]) -> List<Address> {
 }
 
 pub fn take_survey(standard: Standard, damages: [Damage], words: [Address]) -> Survey {
-  spec cycles = summary(standard.program, damages, standard.limit).cycles
+  spec cycles = summary(standard.setup, damages, standard.limit).cycles
   claim every word: Address { result.has(word) == words.has(word) }
 
   // Each cycle of the base run is in one span, whose verdict is that of a whole run with that
@@ -59,7 +59,7 @@ pub fn take_survey(standard: Standard, damages: [Damage], words: [Address]) -> S
   }
 
   end = base.run.cycle
-  proof plain_verdicts.stays_ended(standard.program, damages, end, standard.limit)
+  proof plain_verdicts.stays_ended(standard.setup, damages, end, standard.limit)
   prove every word: Address { verdict_with(standard, damages, word, end) == base_verdict } by {
     shortcuts.late_damage_misses(standard, damages, word, end)
   }
@@ -84,7 +84,7 @@ pub fn take_survey(standard: Standard, damages: [Damage], words: [Address]) -> S
 fn survey_cycle(edit survey: Survey, base: Trial, standard: Standard, base_verdict: Verdict) {
   spec damages = base.run.damages()
   proved require base.is_of(standard, damages) and base.run.ending is none
-  proved require base_verdict == plain_verdicts.verdict(standard.program, damages, standard.limit)
+  proved require base_verdict == plain_verdicts.verdict(standard.setup, damages, standard.limit)
   proved require every word, spans in survey {
     is_surveyed(spans, standard, damages, word, base.run.cycle)
   }

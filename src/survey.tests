@@ -1,18 +1,21 @@
 import random
 import ./assembler
+import ./machine { Setup }
 import ./model
 import ./verdicts
 
 // Checks a survey against a whole run for every word and cycle, and returns the verdicts in it.
 fn expect_same_as_single_runs(standard: Standard, damages: [Damage]) -> Set<Verdict> {
   hits = damages.map(damage => (Int(damage.address), Int(damage.cycle)))
-  base = model.run(standard.program, hits, standard.limit)
+  base = model.run(standard.setup.program, hits, standard.limit)
   words = default_words(standard, damages)
   expect words.map(word => Int(word))
-    == Set.of(List.filled_by(standard.program.size, at => at) + base.copied_words).keys().sorted()
+    == Set.of(List.filled_by(standard.setup.program.size, at => at) + base.copied_words)
+      .keys()
+      .sorted()
 
   // The last of these is where a run may crash, as it fetches past the program.
-  chosen = Set.of(words + [u16(standard.program.size)]).keys()
+  chosen = Set.of(words + [u16(standard.setup.program.size)]).keys()
   survey = take_survey(standard, damages, chosen)
   expect survey.keys() == chosen
   var seen = Set<Verdict>()
@@ -69,5 +72,6 @@ test "odd accesses are surveyed as single runs judge them" {
   )
   damages: List<Damage> =
     each([], [Damage { address: 50, cycle: 0 }], [Damage { address: 2, cycle: each(1, 2, 3) }])
-  _ = expect_same_as_single_runs(Standard.new(assembler.assemble(source).program, 20), damages)
+  setup = Setup { program: assembler.assemble(source).program }
+  _ = expect_same_as_single_runs(Standard.new(setup, 20), damages)
 }

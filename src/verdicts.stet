@@ -1,5 +1,5 @@
 // Judges a run against the undamaged run of the same program.
-import ./machine { Program }
+import ./machine { Setup }
 import ./plain_run
 import ./plain_verdicts { State, Summary, summary }
 import ./session { Cycle, Damage, Finish, Plan, Run, Stride }
@@ -30,51 +30,51 @@ pub data Judgement { verdict: Verdict, difference: Difference? = none }
 
 // What a program's runs are judged against.
 pub type Standard {
-  pub readonly program: Program,
+  pub readonly setup: Setup,
   pub readonly output: List<u32>,  // what the undamaged run prints
   pub readonly limit: Cycle,       // for each judged run
 }
-  claim summary(@program, [], @limit).state is :halted
-  claim summary(@program, [], @limit).output == @output
+  claim summary(@setup, [], @limit).state is :halted
+  claim summary(@setup, [], @limit).output == @output
 
 // There's no standard, since this is how the undamaged run ended.
 pub data DidNotHalt { finish: Finish }
 
-pub fn Standard.new(program: Program, max_cycles: Cycle?) -> Standard fails DidNotHalt {
-  spec undamaged = summary(program, [], max_cycles else 1_000_000)
+pub fn Standard.new(setup: Setup, max_cycles: Cycle?) -> Standard fails DidNotHalt {
+  spec undamaged = summary(setup, [], max_cycles else 1_000_000)
   claim succeeds == (undamaged.state is :halted)
   claim if succeeds {
-    result.program == program and result.limit == (max_cycles else (10 * undamaged.cycles + 1000))
+    result.setup == setup and result.limit == (max_cycles else (10 * undamaged.cycles + 1000))
   }
 
-  var run = Run.start(program, Plan { max_cycles: max_cycles else undamaged_limit }, _ => {})
+  var run = Run.start(setup, Plan { max_cycles: max_cycles else undamaged_limit }, _ => {})
   var output = List<u32>()
   while run.ending is none {
-    invariant run.is_of(program, [], max_cycles else undamaged_limit)
+    invariant run.is_of(setup, [], max_cycles else undamaged_limit)
     invariant is_summed_up(run) and summary_of(run).output == output
 
     spec start = run.cycle
     if run.advance(Int.max_value(), _ => {}).event is :printed(value) { output.push(value) }
-    proof plain_verdicts.quiet_cycles(program, [], start, run.cycle - 1)
+    proof plain_verdicts.quiet_cycles(setup, [], start, run.cycle - 1)
   }
 
-  proof plain_verdicts.stays_ended(program, [], run.cycle, run.limit)
+  proof plain_verdicts.stays_ended(setup, [], run.cycle, run.limit)
   if run.ending is some(ending) and ending is not :halted {
     fail DidNotHalt { finish: Finish { ending, cycles: run.cycle, machine: run.machine } }
   }
 
   limit = max_cycles else (slowdown_allowed * run.cycle + extra_cycles_allowed)
-  proof plain_verdicts.stays_ended(program, [], run.cycle, limit)
-  Standard { program, output, limit }
+  proof plain_verdicts.stays_ended(setup, [], run.cycle, limit)
+  Standard { setup, output, limit }
 }
 
 pub fn Standard.judge(self, damages: [Damage]) -> Judgement {
-  spec run = summary(@program, damages, @limit)
-  claim result.verdict == plain_verdicts.verdict(@program, damages, @limit)
+  spec run = summary(@setup, damages, @limit)
+  claim result.verdict == plain_verdicts.verdict(@setup, damages, @limit)
 
   // The harm: a run is said to have survived, though it stopped short or printed something else.
   claim if result.verdict is :unnoticed | :recovered {
-    run.state is :halted and run.output == summary(@program, [], @limit).output
+    run.state is :halted and run.output == summary(@setup, [], @limit).output
   }
 
   claim (result.difference is not none) == (result.verdict is :wrong)
@@ -93,10 +93,10 @@ pub type Trial {
   claim is_summed_up(@run)
   claim @printed == summary_of(@run).output.size and @had_check == summary_of(@run).had_check
 
-// Whether it's that run of the standard's program, and has checked all of its output so far.
+// Whether it's that run of the standard's setup, and has checked all of its output so far.
 pub spec fn Trial.is_of(self, standard: Standard, damages: [Damage]) -> Bool {
   output = summary_of(@run).output
-  @run.is_of(standard.program, damages, standard.limit)
+  @run.is_of(standard.setup, damages, standard.limit)
     and if @difference is some(first) {
       first.position < output.size and is_first_difference(first, output, standard.output)
     } else {
@@ -107,7 +107,7 @@ pub spec fn Trial.is_of(self, standard: Standard, damages: [Damage]) -> Bool {
 pub fn Trial.start(standard: Standard, damages: [Damage]) -> Trial {
   claim result.is_of(standard, damages) and result.run.cycle == 0
 
-  Trial { run: Run.start(standard.program, Plan { damages, max_cycles: standard.limit }, _ => {}) }
+  Trial { run: Run.start(standard.setup, Plan { damages, max_cycles: standard.limit }, _ => {}) }
 }
 
 pub fn Trial.advance(edit self, standard: Standard, stride: Stride) {
@@ -116,12 +116,7 @@ pub fn Trial.advance(edit self, standard: Standard, stride: Stride) {
   claim old @run.cycle < @run.cycle <= old @run.cycle + stride
 
   event = @run.advance(stride, _ => {}).event
-  proof plain_verdicts.quiet_cycles(
-    standard.program,
-    @run.damages(),
-    old @run.cycle,
-    @run.cycle - 1,
-  )
+  proof plain_verdicts.quiet_cycles(standard.setup, @run.damages(), old @run.cycle, @run.cycle - 1)
   if event is :checked(_, _) { @had_check = true }
   if event is :printed(value) {
     expected = standard.output.get(@printed)
@@ -136,22 +131,22 @@ pub fn Trial.advance(edit self, standard: Standard, stride: Stride) {
 pub fn Trial.add_damage(edit self, address: Address) {
   spec extra = Damage { address, cycle: old @run.cycle }
   proved require @run.ending is none
-  claim @run.is_of(old @run.program, (old @run).damages() + [extra], old @run.limit)
+  claim @run.is_of(old @run.setup, (old @run).damages() + [extra], old @run.limit)
   claim summary_of(@run) == summary_of(old @run) and @difference == old @difference
 
-  proof plain_run.one_more_damage(@run.program, @run.damages(), extra, @run.cycle)
+  proof plain_run.one_more_damage(@run.setup, @run.damages(), extra, @run.cycle)
   @run.add_damage(address)
 }
 
 pub fn Trial.finish(take self, standard: Standard) -> Judgement {
   spec damages = (old self).run.damages()
   proved require @is_of(standard, @run.damages())
-  claim result.verdict == plain_verdicts.verdict(standard.program, damages, standard.limit)
+  claim result.verdict == plain_verdicts.verdict(standard.setup, damages, standard.limit)
   claim (result.difference is not none) == (result.verdict is :wrong)
   claim if result.difference is some(first) {
     is_first_difference(
       first,
-      summary(standard.program, damages, standard.limit).output,
+      summary(standard.setup, damages, standard.limit).output,
       standard.output,
     )
   }
@@ -160,7 +155,7 @@ pub fn Trial.finish(take self, standard: Standard) -> Judgement {
   loop {
     invariant trial.is_of(standard, damages)
 
-    proof plain_verdicts.stays_ended(standard.program, damages, trial.run.cycle, standard.limit)
+    proof plain_verdicts.stays_ended(standard.setup, damages, trial.run.cycle, standard.limit)
     match trial.run.ending {
       none if waited < wait => {
         start = trial.run.cycle
@@ -187,7 +182,7 @@ fn Trial.finds_endless_loop(edit self, standard: Standard, cycles: Int) -> Bool 
   proved require @is_of(standard, @run.damages()) and @run.ending is none
   claim @is_of(standard, damages)
   claim if result {
-    summary(standard.program, damages, standard.limit).state is :running
+    summary(standard.setup, damages, standard.limit).state is :running
   }
 
   if @run.pause < @run.limit { return false }
@@ -199,7 +194,7 @@ fn Trial.finds_endless_loop(edit self, standard: Standard, cycles: Int) -> Bool 
     if @run.ending is not none { return false }
     if @run.machine.pc != earlier.pc { continue }
     if @run.machine != earlier { return false }
-    proof plain_verdicts.repeats(standard.program, damages, old @run.cycle, @run.cycle, @run.limit)
+    proof plain_verdicts.repeats(standard.setup, damages, old @run.cycle, @run.cycle, @run.limit)
     return true
   }
 
@@ -216,7 +211,7 @@ fn Trial.judge_output(self, standard: Standard) -> Judgement {
   Judgement { verdict: if @had_check { :recovered } else { :unnoticed } }
 }
 
-spec fn summary_of(run: Run) -> Summary { summary(run.program, run.damages(), run.cycle) }
+spec fn summary_of(run: Run) -> Summary { summary(run.setup, run.damages(), run.cycle) }
 
 // Whether the run's summary ends when and as the run does.
 pub spec fn is_summed_up(run: Run) -> Bool {

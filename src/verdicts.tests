@@ -5,7 +5,7 @@ import ./model
 import ./random_runs
 
 fn standard_of(source: Str, max_cycles: Cycle? = none) -> Standard {
-  Standard.new(assembler.assemble(source).program, max_cycles)
+  Standard.new(Setup { program: assembler.assemble(source).program }, max_cycles)
 }
 
 // Word 50 is printed between a 1 and a 2, and the handler is what's given.
@@ -86,20 +86,23 @@ test "a loop isn't endless if only a word of memory changes" {
 pub fn draw_case(edit rng: random.Rng) -> (Standard, List<Damage>) {
   loop {
     trial = random_runs.draw_trial(edit rng, Op.all)
-    var program = copy trial.program
+    var program = copy trial.setup.program
     end = 4 + rng.below(15)
     program[end - 1] = Instruction { op: :out, a: u8(rng.below(4)) }.encode()
     program[end] = Instruction { op: :halt }.encode()
-    standard = Standard.new(program, 20 + rng.below(40)) catch _ { continue }
+    standard = Standard.new(Setup { ..trial.setup, program }, 20 + rng.below(40)) catch _ {
+      continue
+    }
+
     return (standard, trial.damages)
   }
 }
 
 // The ticket's table of verdicts, on two of the model's runs.
 pub fn model_verdict(standard: Standard, damages: [Damage]) -> Verdict {
-  undamaged = model.run(standard.program, [], standard.limit)
+  undamaged = model.run(standard.setup.program, [], standard.limit)
   hits = damages.map(damage => (Int(damage.address), Int(damage.cycle)))
-  damaged = model.run(standard.program, hits, standard.limit)
+  damaged = model.run(standard.setup.program, hits, standard.limit)
   had_check = damaged.history.any((_, history) => history.has("handled"))
   match damaged.ending {
     "machine check" => :fatal

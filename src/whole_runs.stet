@@ -5,126 +5,111 @@ part of session
 // `fewer` lacks is overwritten before it's read, or else is never read, the two runs go alike,
 // cycle for cycle.
 pub fn unread_damage_changes_nothing(
-  program: Program,
+  setup: Setup,
   plan: Plan,
   fewer: List<Damage>,
 ) -> ProofOnly<Bool> {
   proved require every damage in fewer { plan.damages.has(damage) }
   claim result
 
-  damaged = run(program, plan, _ => {})
-  spared = run(program, Plan { ..plan, damages: fewer }, _ => {})
-  spec is_harmless = only_adds_unread(program, plan.damages, fewer, damaged.cycles)
+  damaged = run(setup, plan, _ => {})
+  spared = run(setup, Plan { ..plan, damages: fewer }, _ => {})
+  spec is_harmless = only_adds_unread(setup, plan.damages, fewer, damaged.cycles)
   prove if is_harmless {
-    every cycle in 0..damaged.cycles { goes_alike(program, plan.damages, fewer, cycle) }
+    every cycle in 0..damaged.cycles { goes_alike(setup, plan.damages, fewer, cycle) }
   } by {
-    stays_alike(program, plan.damages, fewer, damaged.cycles, damaged.cycles)
+    stays_alike(setup, plan.damages, fewer, damaged.cycles, damaged.cycles)
   }
 
   proof_only(
     not is_harmless
       or (damaged.cycles == spared.cycles
         and ends_alike(damaged.ending, spared.ending)
-        and every cycle in 0..damaged.cycles { goes_alike(program, plan.damages, fewer, cycle) })
+        and every cycle in 0..damaged.cycles { goes_alike(setup, plan.damages, fewer, cycle) })
   )
 }
 
 // The harm: a machine check stops a program although nothing read any damage.
-pub fn unread_damage_raises_no_check(program: Program, plan: Plan) -> ProofOnly<Bool> {
+pub fn unread_damage_raises_no_check(setup: Setup, plan: Plan) -> ProofOnly<Bool> {
   claim result
 
-  finish = run(program, plan, _ => {})
-  spec is_harmless = only_adds_unread(program, plan.damages, [], finish.cycles)
+  finish = run(setup, plan, _ => {})
+  spec is_harmless = only_adds_unread(setup, plan.damages, [], finish.cycles)
   prove if is_harmless {
     every cycle in 0..finish.cycles {
-      plain_run.event(program, plan.damages, cycle) is not :checked(_, _)
+      plain_run.event(setup, plan.damages, cycle) is not :checked(_, _)
     }
   } by {
-    stays_alike(program, plan.damages, [], finish.cycles, finish.cycles)
-    stays_clean(program, finish.cycles)
+    stays_alike(setup, plan.damages, [], finish.cycles, finish.cycles)
+    stays_clean(setup, finish.cycles)
   }
 
   proof_only(
     not is_harmless
       or (finish.ending is not :machine_check(_, _) and every cycle in 0..finish.cycles {
-        plain_run.event(program, plan.damages, cycle) is not :checked(_, _)
+        plain_run.event(setup, plan.damages, cycle) is not :checked(_, _)
       })
   )
 }
 
 // The harm: damage silently changes what a program prints, or where it goes. For as long as the
 // program is told of no damage, each cycle goes as it does in the undamaged run.
-pub proof fn silent_damage_changes_nothing(program: Program, damages: [Damage], cycles: Int) {
+pub proof fn silent_damage_changes_nothing(setup: Setup, damages: [Damage], cycles: Int) {
   require cycles >= 0
-  require every cycle in 0..cycles { not is_told(program, damages, cycle) }
-  claim every cycle in 0..cycles { goes_alike(program, damages, [], cycle) }
-  claim machine.is_twin(
-    plain_run.after(program, damages, cycles),
-    plain_run.after(program, [], cycles),
-  )
+  require every cycle in 0..cycles { not is_told(setup, damages, cycle) }
+  claim every cycle in 0..cycles { goes_alike(setup, damages, [], cycle) }
+  claim machine.is_twin(plain_run.after(setup, damages, cycles), plain_run.after(setup, [], cycles))
   decreases cycles
 
   if cycles > 0 {
     last = cycles - 1
-    silent_damage_changes_nothing(program, damages, last)
-    plain_run.landing_poisons(plain_run.after(program, damages, last), damages, last, damages.size)
-    machine.keeps_step(
-      plain_run.during(program, damages, last),
-      plain_run.during(program, [], last),
-    )
+    silent_damage_changes_nothing(setup, damages, last)
+    plain_run.landing_poisons(plain_run.after(setup, damages, last), damages, last, damages.size)
+    machine.keeps_step(plain_run.during(setup, damages, last), plain_run.during(setup, [], last))
   }
 }
 
 // A program is told of damage by a machine check, or by reading error registers that differ from
 // the undamaged run's.
-spec fn is_told(program: Program, damages: [Damage], cycle: Int) -> Bool {
-  plain_run.event(program, damages, cycle) is :checked(_, _)
+spec fn is_told(setup: Setup, damages: [Damage], cycle: Int) -> Bool {
+  plain_run.event(setup, damages, cycle) is :checked(_, _)
     or machine.learns_of_damage(
-      plain_run.during(program, damages, cycle),
-      plain_run.during(program, [], cycle),
+      plain_run.during(setup, damages, cycle),
+      plain_run.during(setup, [], cycle),
     )
 }
 
 // Poison comes from nowhere but damage.
-proof fn stays_clean(program: Program, cycles: Int) {
+proof fn stays_clean(setup: Setup, cycles: Int) {
   require cycles >= 0
   claim every place: Place {
-    plain_run.after(program, [], cycles).words.get(place) is :clean(_)
+    plain_run.after(setup, [], cycles).words.get(place) is :clean(_)
   }
 
-  claim every cycle in 0..cycles { plain_run.event(program, [], cycle) is not :checked(_, _) }
+  claim every cycle in 0..cycles { plain_run.event(setup, [], cycle) is not :checked(_, _) }
   decreases cycles
 
-  if cycles > 0 { stays_clean(program, cycles - 1) }
+  if cycles > 0 { stays_clean(setup, cycles - 1) }
 }
 
-spec fn only_adds_unread(program: Program, damages: [Damage], fewer: [Damage], end: Int) -> Bool {
+spec fn only_adds_unread(setup: Setup, damages: [Damage], fewer: [Damage], end: Int) -> Bool {
   every damage in damages {
-    fewer.has(damage) or goes_unread(program, damages, damage.address, damage.cycle, end)
+    fewer.has(damage) or goes_unread(setup, damages, damage.address, damage.cycle, end)
   }
 }
 
 // Whether the word is overwritten, or the run reaches `end`, before any instruction reads the word.
-spec fn goes_unread(
-  program: Program,
-  damages: [Damage],
-  place: Place,
-  cycle: Int,
-  end: Int,
-) -> Bool {
+spec fn goes_unread(setup: Setup, damages: [Damage], place: Place, cycle: Int, end: Int) -> Bool {
   decreases end - cycle
 
   if cycle >= end { return true }
-  now = plain_run.during(program, damages, cycle)
+  now = plain_run.during(setup, damages, cycle)
   if manual.reads(now.words, now.pc, place) { return false }
-  manual.target(now.words, now.pc) == place or goes_unread(program, damages, place, cycle + 1, end)
+  manual.target(now.words, now.pc) == place or goes_unread(setup, damages, place, cycle + 1, end)
 }
 
-spec fn goes_alike(program: Program, damages: [Damage], others: [Damage], cycle: Int) -> Bool {
-  machine.looks_alike(
-    plain_run.event(program, damages, cycle),
-    plain_run.event(program, others, cycle),
-  )
+spec fn goes_alike(setup: Setup, damages: [Damage], others: [Damage], cycle: Int) -> Bool {
+  machine.looks_alike(plain_run.event(setup, damages, cycle), plain_run.event(setup, others, cycle))
 }
 
 // The two lists number their damages differently.
@@ -137,7 +122,7 @@ spec fn ends_alike(first: Ending, second: Ending) -> Bool {
 }
 
 spec fn differs_in_unread(
-  program: Program,
+  setup: Setup,
   damages: [Damage],
   damaged: Machine,
   spared: Machine,
@@ -149,33 +134,33 @@ spec fn differs_in_unread(
     and every place: Place {
       decide.holds_alike(damaged.words, spared.words, place)
         or (damaged.words.get(place) is :poison(_)
-          and goes_unread(program, damages, place, cycle, end))
+          and goes_unread(setup, damages, place, cycle, end))
     }
 }
 
-proof fn stays_alike(program: Program, damages: [Damage], fewer: [Damage], cycles: Int, end: Int) {
+proof fn stays_alike(setup: Setup, damages: [Damage], fewer: [Damage], cycles: Int, end: Int) {
   require 0 <= cycles <= end
   require every damage in fewer { damages.has(damage) }
-  require only_adds_unread(program, damages, fewer, end)
+  require only_adds_unread(setup, damages, fewer, end)
   claim differs_in_unread(
-    program,
+    setup,
     damages,
-    plain_run.after(program, damages, cycles),
-    plain_run.after(program, fewer, cycles),
+    plain_run.after(setup, damages, cycles),
+    plain_run.after(setup, fewer, cycles),
     cycles,
     end,
   )
-  claim every cycle in 0..cycles { goes_alike(program, damages, fewer, cycle) }
+  claim every cycle in 0..cycles { goes_alike(setup, damages, fewer, cycle) }
   decreases cycles
 
   if cycles > 0 {
     last = cycles - 1
-    stays_alike(program, damages, fewer, last, end)
-    damaged = plain_run.during(program, damages, last)
-    spared = plain_run.during(program, fewer, last)
-    plain_run.landing_poisons(plain_run.after(program, damages, last), damages, last, damages.size)
-    plain_run.landing_poisons(plain_run.after(program, fewer, last), fewer, last, fewer.size)
-    prove differs_in_unread(program, damages, damaged, spared, last, end)
+    stays_alike(setup, damages, fewer, last, end)
+    damaged = plain_run.during(setup, damages, last)
+    spared = plain_run.during(setup, fewer, last)
+    plain_run.landing_poisons(plain_run.after(setup, damages, last), damages, last, damages.size)
+    plain_run.landing_poisons(plain_run.after(setup, fewer, last), fewer, last, fewer.size)
+    prove differs_in_unread(setup, damages, damaged, spared, last, end)
     machine.unread_poison_decides_nothing(damaged, spared)
   }
 }
