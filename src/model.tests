@@ -12,6 +12,8 @@ pub data Model {
   interrupted: Int? = none,
   slots: List<Fields> = [[0; 4], [0; 4], [0; 4], [0; 4]],
   has_lost: Bool = false,
+  keeps_newest: Bool = false,
+  logged_in: List<Int> = [0, 0, 0, 0],  // the cycle of each slot's record
   output: List<Int> = [],
   cycles: Int = 0,
   ending: Text = "running",
@@ -30,8 +32,13 @@ const modulus = 1 << 32
 type Abandoned {}
 
 // Each hit is an address and a cycle.
-pub fn run(program: [u32], hits: [(Int, Int)], max_cycles: Int) -> Model {
-  var model = Model {}
+pub fn run(
+  program: [u32],
+  hits: [(Int, Int)],
+  max_cycles: Int,
+  keeps_newest: Bool = false,
+) -> Model {
+  var model = Model { keeps_newest }
   for address, word in program { model.values[address] = word }
   while model.ending == "running" and model.cycles < max_cycles {
     for damage, (address, cycle) in hits {
@@ -96,8 +103,8 @@ fn Model.execute(edit self) {
     0x03 => @transfer(b, a)
     0x04 => {
       address = @bounded_operand(65536, base, number, 3)
-      if @spoiled_by.get(address) is some(damage) { @log([1, 1, @pc, address], damage) }
       @transfer(address, a)
+      if @spoiled_by.get(address) is some(damage) { @log([1, 1, @pc, address], damage) }
     }
     0x05 => {
       address = @bounded_operand(65536, base, number, 3)
@@ -197,14 +204,28 @@ fn Model.need(edit self, place: Int, cause: Int) -> Int {
 
 fn Model.log(edit self, fields: Fields, damage: Int) {
   if @slots.all(slot => slot[0] > 0) { @has_lost = true }
-  for severity in 0..fields[0] {
-    if @slots.find_where(slot => slot[0] == severity) is some(slot) {
-      if severity > 0 { @note(@blamed[slot], "record replaced by {damage}") }
-      @slots[slot] = fields
-      @blamed[slot] = damage
-      return
-    }
+  slot = @slot_for(fields[0]) else return
+  if @slots[slot][0] > 0 {
+    why = if fields[0] > @slots[slot][0] { "graver" } else { "newer" }
+    @note(@blamed[slot], "record replaced by {why} {damage}")
   }
+
+  @slots[slot] = fields
+  @blamed[slot] = damage
+  @logged_in[slot] = @cycles
+}
+
+fn Model.slot_for(self, severity: Int) -> Int? {
+  if @keeps_newest and @slots.all(slot => slot[0] > 0) {
+    no_graver = [0, 1, 2, 3].filter(slot => @slots[slot][0] <= severity)
+    return no_graver.min_by(slot => @logged_in[slot])
+  }
+
+  for milder in 0..severity {
+    if @slots.find_where(slot => slot[0] == milder) is some(slot) { return slot }
+  }
+
+  none
 }
 
 fn Model.put(edit self, place: Int, value: Int) {

@@ -1,8 +1,11 @@
 // Whole runs of random programs, against the model and against the same program left undamaged.
 import random
+import ./assembler
+import ./bank { Policy }
 import ./isa { Instruction, Op }
 import ./machine { Setup }
 import ./model
+import ./report
 import ./session { Damage, Finish, Plan }
 import ./stories { Entry, Outcome, Stories, Story }
 
@@ -60,6 +63,31 @@ fn draw_instruction(edit rng: random.Rng, ops: [Op]) -> Instruction {
   Instruction { op, a: u8(rng.below(4)), b: u8(rng.below(4)), number: u16(number), adds_b }
 }
 
+// Most of its data is damaged, so the slots overflow. It prints some of what they hold, and halts
+// if it's undamaged.
+pub fn draw_crowded_trial(edit rng: random.Rng, policy: Policy) -> Trial {
+  var source = "handler on\n"
+  for _ in 0..24 { source.add(draw_crowded_line(edit rng)) }
+  tidying = if rng.below(3) == 0 { "clear {rng.below(4)}" } else { "" }
+  source.add("halt\non: {tidying}\nskip\n")
+  program = assembler.assemble("{source}data: space {data_size}").program
+  damages = List.filled_by(data_size, _ => {
+    Damage { address: u16(program.size - 1 - rng.below(data_size)), cycle: rng.below(4) }
+  })
+
+  Trial { setup: Setup { program, policy }, damages }
+}
+
+fn draw_crowded_line(edit rng: random.Rng) -> Text {
+  match rng.below(12) {
+    0 => "clear {rng.below(4)}\n"
+    1 => "lost r8\n"
+    2 => "site r8, {rng.below(4)}\nout r8\n"
+    3..=6 => "out r{rng.below(2)}\n"
+    else => "load r{rng.below(2)}, [data+{rng.below(data_size)}]\n"
+  }
+}
+
 fn observe(setup: Setup, damages: [Damage]) -> Observed {
   var stories = Stories.new(damages), output = List<Int>(), output_before_check: Size? = none
   finish = session.run(setup, Plan { damages, max_cycles }, happening => {
@@ -83,7 +111,7 @@ table ending_name(ending: session.Ending) -> Str {
 
 pub fn run_model(trial: Trial) -> model.Model {
   hits = trial.damages.map(damage => (Int(damage.address), Int(damage.cycle)))
-  model.run(trial.setup.program, hits, max_cycles)
+  model.run(trial.setup.program, hits, max_cycles, trial.setup.policy is :keep_newest)
 }
 
 fn expect_same_as_model(trial: Trial) -> Observed {
@@ -131,7 +159,7 @@ fn diary_line(entry: Entry) -> Text {
     :erased(place) => "erased {place}"
     :covered(place, tag) => "covered {place} by {u32(tag)}"
     :used(record, _) => "used {record.place}"
-    :record_replaced(tag, _) => "record replaced by {u32(tag)}"
+    :record_replaced(tag, advantage) => "record replaced by {advantage.name} {u32(tag)}"
   }
 
   "{entry.cycle}: {what}"
@@ -152,6 +180,46 @@ test "fixed random runs agree with the model, and reach every outcome, ending an
   }
 
   expect outcomes.size == Outcome.all.size and endings.size == 4 and losses >= 20
+}
+
+test "a run that overflows the slots agrees with the model" (seed: u64, policy: Policy) {
+  var rng = random.new(seed)
+  _ = expect_same_as_model(draw_crowded_trial(edit rng, policy))
+}
+
+// The trace's lines, up to the first record that finds the slots full.
+fn trace_until_full(trial: Trial) -> List<Text> {
+  var lines = List<Text>()
+  plan = Plan { damages: trial.damages, max_cycles, stride: 1 }
+  _ = session.run(trial.setup, plan, happening => lines.push(report.trace_line(happening)))
+  full = lines.find_where(line => line.contains("replacing") or line.contains("lost:"))
+  lines.first_items(full else lines.size)
+}
+
+test "keeping the newest changes nothing until a record finds the slots full" (seed: u64) {
+  var rng = random.new(seed)
+  for usual in [draw_trial(edit rng, Op.all), draw_crowded_trial(edit rng, :keep_gravest)] {
+    newest = Trial { ..usual, setup: Setup { ..usual.setup, policy: :keep_newest } }
+    expect trace_until_full(newest) == trace_until_full(usual)
+  }
+}
+
+test "fixed random runs that keep the newest agree with the model, and overflow in every way" {
+  var rng = random.new(7), report_text = ""
+  for _ in 0..300 {
+    trial = draw_crowded_trial(edit rng, :keep_newest)
+    real = expect_same_as_model(trial)
+    report_text.add(report.text(real.finish, trial.damages.map(_ => ""), real.stories))
+  }
+
+  for way in [
+    "deferred, replacing an older",
+    "deferred, lost",
+    "recoverable, replacing an older",
+    "recoverable, replacing a milder",
+  ] {
+    expect report_text.count(way) >= 20
+  }
 }
 
 // A program that reads the error registers can tell that there was damage, so these don't.

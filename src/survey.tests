@@ -2,12 +2,14 @@ import random
 import ./assembler
 import ./machine { Setup }
 import ./model
+import ./random_runs
 import ./verdicts
 
 // Checks a survey against a whole run for every word and cycle, and returns the verdicts in it.
 fn expect_same_as_single_runs(standard: Standard, damages: [Damage]) -> Set<Verdict> {
   hits = damages.map(damage => (Int(damage.address), Int(damage.cycle)))
-  base = model.run(standard.setup.program, hits, standard.limit)
+  base =
+    model.run(standard.setup.program, hits, standard.limit, standard.setup.policy is :keep_newest)
   words = default_words(standard, damages)
   expect words.map(word => Int(word))
     == Set.of(List.filled_by(standard.setup.program.size, at => at) + base.copied_words)
@@ -54,6 +56,15 @@ test "fixed random surveys give the verdicts of single runs, and reach all six" 
   }
 
   expect seen.size == 6
+}
+
+test "a survey that keeps the newest records gives the verdicts of single runs" {
+  set_time_limit(120s)
+  var rng = random.new(8)
+  for _ in 0..10 {
+    trial = random_runs.draw_crowded_trial(edit rng, :keep_newest)
+    _ = expect_same_as_single_runs(Standard.new(trial.setup, 60), trial.damages)
+  }
 }
 
 test "odd accesses are surveyed as single runs judge them" {

@@ -102,7 +102,8 @@ pub fn draw_case(edit rng: random.Rng) -> (Standard, List<Damage>) {
 pub fn model_verdict(standard: Standard, damages: [Damage]) -> Verdict {
   undamaged = model.run(standard.setup.program, [], standard.limit)
   hits = damages.map(damage => (Int(damage.address), Int(damage.cycle)))
-  damaged = model.run(standard.setup.program, hits, standard.limit)
+  damaged =
+    model.run(standard.setup.program, hits, standard.limit, standard.setup.policy is :keep_newest)
   had_check = damaged.history.any((_, history) => history.has("handled"))
   match damaged.ending {
     "machine check" => :fatal
@@ -129,4 +130,11 @@ test "fixed random runs get the model's verdicts, and reach all six" {
   }
 
   expect seen.size == 6
+}
+
+test "a verdict is the model's when the newest records are kept" (seed: u64) {
+  var rng = random.new(seed)
+  trial = random_runs.draw_crowded_trial(edit rng, :keep_newest)
+  standard = Standard.new(trial.setup, none)
+  expect standard.judge(trial.damages).verdict == model_verdict(standard, trial.damages)
 }
