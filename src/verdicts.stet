@@ -193,6 +193,9 @@ fn Trial.finds_endless_loop(edit self, standard: Standard, cycles: Int) -> Bool 
     @advance(standard, 1)
     if @run.ending is not none { return false }
     if @run.machine.pc != earlier.pc { continue }
+
+    // With `keep_newest` the slots take turns, so a loop may need several laps to repeat exactly.
+    if @run.machine.errors.oldest_first != earlier.errors.oldest_first { continue }
     if @run.machine != earlier { return false }
     proof plain_verdicts.repeats(standard.setup, damages, old @run.cycle, @run.cycle, @run.limit)
     return true

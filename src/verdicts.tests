@@ -58,6 +58,15 @@ test "an endless loop is hung at once, however far off the limit is" {
     == :hung
 }
 
+test "an endless loop is hung at once, though its records take turns in the slots" {
+  loads = "load r2, [50]\n".repeat(each(0..5))
+  again = each("retry", "clear {each(0..4)}\nretry", "jump on")
+  source = "handler on\nload r1, [50]\nout r1\nhalt\non: {loads}{again}"
+  setup = Setup { program: assembler.assemble(source).program, policy: :keep_newest }
+  standard = Standard.new(setup, Int.max_value())
+  expect standard.judge([Damage { address: 50, cycle: 0 }]).verdict == :hung
+}
+
 test "a loop isn't endless if later damage ends it" {
   damages: List<Damage> = [Damage { address: 50, cycle: 0 }, Damage { address: 4, cycle: 9000 }]
   expect standard_of(retries, 10_000).judge(damages).verdict == :fatal

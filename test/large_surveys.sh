@@ -34,6 +34,7 @@ expect_total '3028042 unnoticed, 0 recovered, 0 wrong, 3049018 fatal, 0 crashed,
 write_sum 'handler caught' retry
 expect_total '3028042 unnoticed, 0 recovered, 0 wrong, 1 fatal, 0 crashed, 3049017 hung' sum.asm
 expect_total '3028042 unnoticed, 0 recovered, 0 wrong, 1 fatal, 0 crashed, 3049017 hung' sum.asm --max-cycles 1000000000
+expect_total '3028042 unnoticed, 0 recovered, 0 wrong, 1 fatal, 0 crashed, 3049017 hung' sum.asm --max-cycles 1000000000 --keep-newest
 
 # A program that fills memory, with a label on each line. Each word is fatal until it has run.
 awk 'BEGIN { for (i = 0; i < 65535; i++) print "at" i ": add r1, 1"; print "halt" }' > full.asm

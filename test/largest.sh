@@ -42,3 +42,8 @@ END
 expect_exit 4 run spread.asm -d 100@0 --max-cycles 10000000
 expect_lines 1 ': carried\.'
 expect_lines 1 'and 65,431 more$'
+
+# Poison is loaded five million times, and all but the first four loads push out an older record.
+printf 'again: load r1, [100]\njump again\n' > reload.asm
+expect_exit 4 run reload.asm -d 100@0 --max-cycles 10000000 --keep-newest
+expect_lines 1 ' 9,999,985 more events$'
