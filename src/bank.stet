@@ -1,4 +1,5 @@
 // The error registers: a few slots for records, and a flag that says whether a record was lost.
+import hint
 import ./storage { Address, Place, Tag }
 
 pub const slot_count = 4
@@ -54,7 +55,7 @@ pub type Bank {
 pub fn Bank.new(policy: Policy = :keep_gravest) -> Bank { Bank { policy } }
 
 // Puts the record in the first empty slot. If there's none, the policy says which it replaces.
-pub fn Bank.log(edit self, record: Record) -> Logged {
+pub inline fn Bank.log(edit self, record: Record) -> Logged {
   // With `keep_gravest`, a record is only ever replaced by a graver one, and only if none is milder
   // and no slot is empty.
   claim every slot in 0..slot_count {
@@ -106,8 +107,10 @@ pub fn Bank.log(edit self, record: Record) -> Logged {
   :replaced(mildest, held, :graver)
 }
 
-// A graver record is passed over, however old it is.
+// A graver record is passed over, however old it is. This and `make_newest` stay out of the hot
+// loop, so as not to slow a run that doesn't need them.
 fn Bank.replace_oldest(edit self, record: Record) -> Logged {
+  hint.no_inline()
   for slot in copy @oldest_first {
     if @slots[slot] is some(held) and held.severity.level <= record.severity.level {
       @fill(slot, record)
@@ -118,11 +121,14 @@ fn Bank.replace_oldest(edit self, record: Record) -> Logged {
   :dropped
 }
 
-fn Bank.fill(edit self, slot: Slot, record: Record) {
+inline fn Bank.fill(edit self, slot: Slot, record: Record) {
   @slots[slot] = record
-  if @policy is :keep_gravest { return }
+  if @policy is :keep_newest { @make_newest(slot) }
+}
 
-  // The slot moves to the end, and the others keep their order.
+// The slot moves to the end, and the others keep their order.
+fn Bank.make_newest(edit self, slot: Slot) {
+  hint.no_inline()
   for at in 1..slot_count {
     if @oldest_first[at - 1] == slot { @oldest_first.swap(at - 1, at) }
   }
