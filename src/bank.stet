@@ -51,6 +51,9 @@ pub type Bank {
   // With a timestamp for each, a machine that logs in an endless loop would never repeat.
   pub readonly oldest_first: [Slot; slot_count] = [0, 1, 2, 3],
 }
+  claim every slot in 0..slot_count {
+    any at in 0..slot_count { @oldest_first[at] == slot }
+  }
 
 pub fn Bank.new(policy: Policy = :keep_gravest) -> Bank { Bank { policy } }
 
@@ -89,6 +92,11 @@ pub inline fn Bank.log(edit self, record: Record) -> Logged {
 
   // It takes the first empty slot, or else the one that the policy gives up.
   claim @has_logged(old self, record, result)
+
+  // The harm: keeping the newest, a record is dropped although nothing graver is in its way.
+  claim if @policy is :keep_newest and result is :dropped {
+    every slot in 0..slot_count { level(@slots[slot]) > level(record) }
+  }
 
   var mildest: Slot = 0
   for slot in 1..slot_count {
@@ -143,6 +151,7 @@ pub fn Bank.clear(edit self, slot: Slot) {
 // Returns the flag and lowers it in one step, so that no loss can slip in between the two.
 pub fn Bank.take_lost_flag(edit self) -> Bool {
   claim result == old @has_lost and not @has_lost and @slots == old @slots
+  claim @ages_alike(old self)
 
   replace(edit @has_lost, false)
 }
@@ -171,13 +180,16 @@ pub spec fn Bank.has_logged(self, before: Bank, record: Record, logged: Logged) 
     :stored(slot) => before.slots[slot] is none
       and before.is_first_of_mildest(slot)
       and @is_same_but(before, slot, record)
+      and @has_as_newest(before, slot)
       and @has_lost == before.has_lost
     :replaced(slot, lost, advantage) => before.slots[slot] == lost
       and before.makes_way(slot, record)
       and (advantage is :graver) == (level(lost) < level(record))
       and @is_same_but(before, slot, record)
+      and @has_as_newest(before, slot)
       and @has_lost
     :dropped => @slots == before.slots
+      and @ages_alike(before)
       and @has_lost
       and every slot in 0..slot_count { not before.may_replace(slot, record) }
   }
@@ -204,11 +216,31 @@ pub spec fn Bank.is_full(self) -> Bool {
   every slot in 0..slot_count { @slots[slot] is not none }
 }
 
-spec fn Bank.is_older(self, slot: Slot, other: Slot) -> Bool {
-  any at in 0..slot_count {
-    @oldest_first[at] == slot
-      and any later in 0..slot_count { at < later and @oldest_first[later] == other }
+// Whether the slot's record is now the newest, and the others are in the order that they were.
+spec fn Bank.has_as_newest(self, before: Bank, filled: Slot) -> Bool {
+  if before.policy is :keep_gravest { return @ages_alike(before) }
+  @policy == before.policy and every slot in 0..slot_count {
+    @older_count(slot)
+      == if slot == filled {
+        slot_count - 1
+      } else {
+        before.older_count(slot) - Int(before.is_older(filled, slot))
+      }
   }
+}
+
+pub spec fn Bank.ages_alike(self, other: Bank) -> Bool {
+  @policy == other.policy and @oldest_first == other.oldest_first
+}
+
+spec fn Bank.is_older(self, slot: Slot, other: Slot) -> Bool {
+  @older_count(slot) < @older_count(other)
+}
+
+// How many slots were filled before this one.
+spec fn Bank.older_count(self, slot: Slot) -> Int {
+  [first, second, third, _] = @oldest_first
+  if slot == first { 0 } else if slot == second { 1 } else if slot == third { 2 } else { 3 }
 }
 
 spec fn Bank.is_first_of_mildest(self, slot: Slot) -> Bool {
@@ -221,9 +253,9 @@ spec fn Bank.is_first_of_mildest(self, slot: Slot) -> Bool {
   }
 }
 
-// Whether this is `before` with one slot emptied. The flag stays as it was.
+// Whether this is `before` with one slot emptied. The flag and the ages stay as they were.
 pub spec fn Bank.is_cleared(self, before: Bank, cleared: Int) -> Bool {
-  @has_lost == before.has_lost and every slot in 0..slot_count {
+  @has_lost == before.has_lost and @ages_alike(before) and every slot in 0..slot_count {
     if slot == cleared { @slots[slot] is none } else { @slots[slot] == before.slots[slot] }
   }
 }
@@ -241,4 +273,44 @@ pub spec fn visible(slot: Record?) -> [Int; 4] {
   }
 
   [level(record), cause, Int(record.site), record.place]
+}
+
+pub spec fn reads_alike(first: Bank, second: Bank) -> Bool {
+  first.has_lost == second.has_lost
+    and every slot in 0..slot_count { visible(first.slots[slot]) == visible(second.slots[slot]) }
+}
+
+// Whether the two read alike now, and would give a new record the same slot.
+pub spec fn logs_alike(first: Bank, second: Bank) -> Bool {
+  reads_alike(first, second) and first.ages_alike(second)
+}
+
+pub spec data Logging { record: Record, logged: Logged }
+
+// Banks that log alike still do after each has logged a record, if the two records read alike.
+pub proof fn choose_alike(
+  first: Bank,
+  second: Bank,
+  first_after: Bank,
+  second_after: Bank,
+  one: Logging,
+  other: Logging,
+) {
+  require logs_alike(first, second), visible(one.record) == visible(other.record)
+  require first_after.has_logged(first, one.record, one.logged)
+  require second_after.has_logged(second, other.record, other.logged)
+  claim logs_alike(first_after, second_after)
+
+  prove every slot in 0..slot_count { level(first.slots[slot]) == level(second.slots[slot]) }
+  prove level(one.record) == level(other.record)
+  prove match one.logged {
+    :stored(slot) => other.logged == :stored(slot)
+    :replaced(slot, _, _) => other.logged is :replaced(same, _, _) and same == slot
+    :dropped => other.logged is :dropped
+  }
+
+  prove reads_alike(first_after, second_after)
+  prove every slot in 0..slot_count {
+    first_after.older_count(slot) == second_after.older_count(slot)
+  }
 }

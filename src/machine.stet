@@ -1,7 +1,9 @@
 // The processor: it carries out one instruction a cycle, and raises machine checks.
 part twins
 
-import ./bank { Bank, Cause, Logged, Policy, Record, level, slot_count, visible }
+import ./bank {
+  Bank, Cause, Logged, Policy, Record, level, logs_alike, reads_alike, slot_count, visible,
+}
 import ./decide { Action, Counter, Field, Mistake, agrees_where_clean, holds_alike }
 import ./manual { depends_on }
 import ./storage { Address, Place, Storage, Tag, Word, memory_words, register }
@@ -149,16 +151,20 @@ pub inline fn Machine.step(edit self) -> Event {
   } else if cleared is some(slot) {
     @errors.is_cleared(before, slot)
   } else {
-    @errors.slots == before.slots and @errors.has_lost == (before.has_lost and opcode != 0x38)
+    @errors.slots == before.slots
+      and @errors.has_lost == (before.has_lost and opcode != 0x38)
+      and @errors.ages_alike(before)
   }
 
   claim if result is :copied(told) { (told.logged is not none) == (opcode == 0x04) }
 
   // The harm: a handler misses an error. Unless the program clears it, a record only gives way to a
-  // graver one, when every slot is full, and with the flag up.
+  // graver one, or with `keep_newest` to one as grave, when every slot is full, and with the flag
+  // up.
   claim every slot in 0..slot_count {
     if before.slots[slot] is some(held) and @errors.slots[slot] != held and cleared != slot {
-      level(@errors.slots[slot]) > level(held)
+      (level(@errors.slots[slot]) > level(held)
+          or (before.policy is :keep_newest and level(@errors.slots[slot]) == level(held)))
         and @errors.has_lost
         and every other in 0..slot_count { before.slots[other] is not none }
     }

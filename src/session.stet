@@ -3,7 +3,7 @@ part whole_runs
 
 import ./bank { Cause }
 import ./decide { Counter, Mistake }
-import ./machine { Event, Machine, Setup }
+import ./machine { Event, Machine, Program, Setup }
 import ./manual
 import ./plain_run
 import ./storage { Address, Place, Tag, Word, memory_words }

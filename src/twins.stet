@@ -30,7 +30,7 @@ pub proof fn hides_numbers(first: Machine, second: Machine) {
 // Poison that the instruction doesn't read makes no difference to the cycle, and is gone if the
 // instruction overwrites it.
 pub proof fn unread_poison_decides_nothing(damaged: Machine, spared: Machine) {
-  require has_same_control(damaged, spared), reads_alike(damaged.errors, spared.errors)
+  require has_same_control(damaged, spared), logs_alike(damaged.errors, spared.errors)
   require every place: Place {
     holds_alike(damaged.words, spared.words, place)
       or (damaged.words.get(place) is :poison(_)
@@ -41,7 +41,7 @@ pub proof fn unread_poison_decides_nothing(damaged: Machine, spared: Machine) {
   spec second = stepped(spared)
   claim looks_alike(first.event, second.event)
   claim has_same_control(first.machine, second.machine)
-  claim reads_alike(first.machine.errors, second.machine.errors)
+  claim logs_alike(first.machine.errors, second.machine.errors)
   claim every place: Place {
     if holds_alike(damaged.words, spared.words, place)
         or manual.target(damaged.words, damaged.pc) == place {
@@ -58,9 +58,49 @@ pub proof fn unread_poison_decides_nothing(damaged: Machine, spared: Machine) {
   }
 
   // Both machines choose the same slot for a record.
-  prove every slot in 0..slot_count {
-    level(damaged.errors.slots[slot]) == level(spared.errors.slots[slot])
+  if logging(first.event, damaged.pc) is some(one)
+      and logging(second.event, spared.pc) is some(other) {
+    bank.choose_alike(
+      damaged.errors, spared.errors, first.machine.errors, second.machine.errors, one, other,
+    )
   }
+}
+
+// The policy makes no difference to a cycle, unless a record arrives while the slots are full.
+pub proof fn policy_waits_for_overflow(first: Machine, second: Machine) {
+  require differs_only_in_policy(first, second), not overflows(first)
+  claim stepped(first).event == stepped(second).event
+  claim differs_only_in_policy(stepped(first).machine, stepped(second).machine)
+
+  decide.tags_decide_nothing(first.words, second.words, first.pc)
+  prove decide.decide(first.words, first.pc) == decide.decide(second.words, second.pc)
+}
+
+// Whether a record arrives in the next cycle, while the slots are full.
+pub spec fn overflows(machine: Machine) -> Bool {
+  machine.errors.is_full() and logging(stepped(machine).event, machine.pc) is not none
+}
+
+pub spec fn differs_only_in_policy(first: Machine, second: Machine) -> Bool {
+  (every place: Place { first.words.get(place) == second.words.get(place) })
+    and has_same_control(first, second)
+    and first.errors.slots == second.errors.slots
+    and first.errors.has_lost == second.errors.has_lost
+}
+
+// The record that arrives in a cycle, and what becomes of it.
+spec fn logging(event: Event, pc: Counter) -> bank.Logging? {
+  if event is :checked(record, logged) { return bank.Logging { record, logged } }
+  :copied(told) = event else return none
+  record = Record {
+    severity: :deferred,
+    cause: :load,
+    site: try u16.of(pc),
+    place: told.from,
+    tag: told.tag,
+  }
+
+  bank.Logging { record, logged: try told.logged }
 }
 
 pub spec fn learns_of_damage(damaged: Machine, healthy: Machine) -> Bool {
@@ -76,18 +116,13 @@ pub spec fn differs_only_in_tags(first: Machine, second: Machine) -> Bool {
   agrees_where_clean(first.words, second.words)
     and agrees_where_clean(second.words, first.words)
     and has_same_control(first, second)
-    and reads_alike(first.errors, second.errors)
+    and logs_alike(first.errors, second.errors)
 }
 
 pub spec fn has_same_control(first: Machine, second: Machine) -> Bool {
   first.pc == second.pc
     and first.handler == second.handler
     and first.interrupted == second.interrupted
-}
-
-pub spec fn reads_alike(first: Bank, second: Bank) -> Bool {
-  first.has_lost == second.has_lost
-    and every slot in 0..slot_count { visible(first.slots[slot]) == visible(second.slots[slot]) }
 }
 
 pub spec fn looks_alike(first: Event, second: Event) -> Bool {

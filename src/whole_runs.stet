@@ -69,6 +69,59 @@ pub proof fn silent_damage_changes_nothing(setup: Setup, damages: [Damage], cycl
   }
 }
 
+// The harm: `keep_newest` changes a run before a record has arrived while the slots are full.
+pub proof fn policy_changes_nothing_until_overflow(
+  program: Program,
+  damages: [Damage],
+  cycles: Int,
+) {
+  spec usual = Setup { program, policy: :keep_gravest }
+  spec newest = Setup { program, policy: :keep_newest }
+
+  require cycles >= 0
+  require every cycle in 0..cycles {
+    not machine.overflows(plain_run.during(usual, damages, cycle))
+  }
+
+  claim every cycle in 0..cycles {
+    plain_run.event(usual, damages, cycle) == plain_run.event(newest, damages, cycle)
+  }
+
+  claim machine.differs_only_in_policy(
+    plain_run.after(usual, damages, cycles),
+    plain_run.after(newest, damages, cycles),
+  )
+
+  decreases cycles
+
+  if cycles > 0 {
+    last = cycles - 1
+    policy_changes_nothing_until_overflow(program, damages, last)
+    lands_alike(
+      plain_run.after(usual, damages, last),
+      plain_run.after(newest, damages, last),
+      damages,
+      last,
+      damages.size,
+    )
+    machine.policy_waits_for_overflow(
+      plain_run.during(usual, damages, last),
+      plain_run.during(newest, damages, last),
+    )
+  }
+}
+
+proof fn lands_alike(first: Machine, second: Machine, damages: [Damage], cycle: Int, count: Int) {
+  require machine.differs_only_in_policy(first, second)
+  claim machine.differs_only_in_policy(
+    plain_run.landed(first, damages, cycle, count),
+    plain_run.landed(second, damages, cycle, count),
+  )
+  decreases count
+
+  if count > 0 { lands_alike(first, second, damages, cycle, count - 1) }
+}
+
 // A program is told of damage by a machine check, or by reading error registers that differ from
 // the undamaged run's.
 spec fn is_told(setup: Setup, damages: [Damage], cycle: Int) -> Bool {
@@ -130,7 +183,7 @@ spec fn differs_in_unread(
   end: Int,
 ) -> Bool {
   machine.has_same_control(damaged, spared)
-    and machine.reads_alike(damaged.errors, spared.errors)
+    and bank.logs_alike(damaged.errors, spared.errors)
     and every place: Place {
       decide.holds_alike(damaged.words, spared.words, place)
         or (damaged.words.get(place) is :poison(_)
