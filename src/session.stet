@@ -192,7 +192,6 @@ fn Schedule.land(
   spec var passed = 0
   var pause = limit
   while @by_cycle.get(@landed) is some(index) {
-    invariant pause == limit and 0 <= passed <= @damages.size
     invariant machine == plain_run.landed(old machine, @damages, cycle, passed)
 
     // Just the damages of earlier cycles have landed, and those of this one that it has passed.

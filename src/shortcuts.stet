@@ -52,9 +52,6 @@ pub proof fn unread_damage_can_wait(
   plain_run.landing_poisons(after(setup, first, next), first, next, first.size)
   plain_run.landing_poisons(after(setup, second, next), second, next, second.size)
   prove is_overwritten or second[damages.size] == later
-  prove every index in 0..damages.size {
-    first[index] == damages[index] and second[index] == damages[index]
-  }
 
   prove differs_only_in_tags(during(setup, first, next), during(setup, second, next))
   stay_alike(setup, first, second, next, standard.limit)

@@ -49,7 +49,6 @@ pub fn take_survey(standard: Standard, damages: [Damage], words: [Address]) -> S
   var base = Trial.start(standard, damages)
   while base.run.ending is none {
     invariant base.is_of(standard, damages)
-    invariant every word: Address { survey.has(word) == words.has(word) }
     invariant every word, spans in survey {
       is_surveyed(spans, standard, damages, word, base.run.cycle)
     }
@@ -65,7 +64,6 @@ pub fn take_survey(standard: Standard, damages: [Damage], words: [Address]) -> S
   }
 
   for address, edit spans in survey {
-    invariant every word: Address { survey.has(word) == words.has(word) }
     invariant every word, others in survey {
       is_surveyed(others, standard, damages, word, end)
         and (_rest.has(word) or end_of(others) == end)
