@@ -40,7 +40,7 @@ Then watch a handler mend the damage, overflow the error registers, and run a pr
 
 - `run` reads a file named `*.asm` as assembly, and any other as bytes.
 - `-d WORD@CYCLE` poisons a word of memory just before that cycle. Cycles count from 0. The word is an address, a label or a sum of those.
-- `--trace` prints every cycle. `--max-cycles` stops a program that may never end.
+- `--trace` prints every cycle. `--max-cycles` stops a program that may never end. `--keep-newest` is [described below](#keeping-the-newest-records).
 - It exits with 0 if the program halted, 1 for a fatal machine check, 2 for bad input, 3 if the program crashed by its own mistake, 4 at the cycle limit, and 101 if its output couldn't be written.
 
 | Outcome | What became of the damage |
@@ -97,6 +97,29 @@ The extra damage comes after any `-d` damages, so you can ask what a second erro
 - It exits with 0 whatever the verdicts, 2 for bad input or an undamaged run that doesn't halt, and 101 if its output couldn't be written.
 - It makes one run each time the base run fetches or loads a surveyed word. So its time can grow with the square of the cycles, and `-w` helps with a long program. A run that hangs takes its whole limit, unless its machine is seen to repeat exactly.
 
+## Keeping the newest records
+A program that copies a few damaged words fills the four error slots with loads that no longer matter, and the record of the load that does matter is dropped. `run` and `survey` take `--keep-newest` for the other design, in which old records make way for new ones. Here it lets a handler find the word to mend:
+
+    $ ./mcheck run examples/newest.asm -d a@0 -d b@0 -d c@0 -d d@0 -d e@0 --compare
+
+    The program crashed at address 10 after 10 cycles: there's no address 65541.
+    ...
+      cycle 5     5: load r5, [16]  copied from word 16 to r5 (deferred, lost: the slots are full)
+    ...
+    Verdict: crashed.
+
+    $ ./mcheck run examples/newest.asm -d a@0 -d b@0 -d c@0 -d d@0 -d e@0 --compare --keep-newest
+    50
+    ...
+      cycle 5  5: load r5, [16]    copied from word 16 to r5 (deferred, replacing an older record in slot 0)
+    ...
+    Verdict: recovered.
+
+- The first empty slot is still used first. If there's none, the lost flag is raised, and the new record takes the slot of the oldest one that's no graver. The others stay where they are.
+- **A milder record still never replaces a graver one.** So a load's record passes over a machine check's, however old that is, and is dropped if all four are checks. A handler should `clear` the records that it has dealt with.
+- A record's age goes by when it was logged, so one that goes into a cleared slot is the newest. A damage's new record may push out an old one of its own.
+- In a survey, it applies to the base run and to every judged run.
+
 ## The processor
 It has 65,536 words of memory and the registers `r0` to `r15`. Each is 32 unsigned bits and one poison bit, and starts as 0. A program is loaded at address 0 and starts there. An instruction is one word, and takes one cycle, even if it faults.
 
@@ -134,12 +157,12 @@ An instruction that depends on poison has no effect, and the handler is called i
 | site | The instruction's address |
 | place | The poisoned word's address, or 65536 plus a register's number |
 
-A record goes in the first empty slot. If there's none, the lost flag is raised, and the new record replaces the first of the mildest ones if it's graver, and is dropped if it isn't.
+A record goes in the first empty slot. If there's none, the lost flag is raised, and the new record replaces the first of the mildest ones if it's graver, and is dropped if it isn't. [`--keep-newest`](#keeping-the-newest-records) changes which one it replaces.
 
 The poison bit is all that's kept for a word. A damaged word's own bits are worthless, so they hold the number of the damage, which lets the report follow its copies. No instruction can read that number.
 
 ## What's proved, and what's only tested
-An instruction *reads* a word if it depends on it or copies it. The claims take that, and what each instruction names, from its raw bits, by a copy of the table above that shares nothing with the decoder.
+An instruction *reads* a word if it depends on it or copies it. The claims take that, and what each instruction names, from its raw bits, by a copy of the table above that shares nothing with the decoder. They hold with and without `--keep-newest`.
 
 These are proved for one cycle, from any state of the machine:
 - **Poison never reaches output or decides a branch.** Unless there's a machine check, a damaged machine prints, branches and computes just as it would with any other values in its poisoned words. The exception is an instruction that reads the error registers when they differ, since those tell of the damage.
@@ -147,12 +170,13 @@ These are proved for one cycle, from any state of the machine:
 - **There's a machine check exactly when the instruction depends on poison.** It then writes no word and prints nothing. The check is fatal exactly when no handler can be called. Otherwise the handler runs, until `retry` or `skip` goes back.
 - **`move`, `load` and `store` copy the words that they name, poison and all.** Any other write leaves a clean word in its register, and no other word changes. Damage changes nothing but its word.
 - **Each machine check and each load of poison is logged,** with its true severity, cause, site and place, in the slot described above. Nothing else changes the error registers, except that `clear` empties its slot and `lost` reads and lowers the flag. The program reads the fields as they are.
-- **A record is only replaced by a graver one,** and only when the slots are full. The flag is raised whenever a record is replaced or dropped, and stays up until the program reads it.
+- **A record is only replaced when the slots are full, and never by a milder one.** Without `--keep-newest`, the new one has to be graver. With it, the oldest that's no graver goes, each new record becomes the newest, and nothing else changes their order. The flag is raised whenever a record is replaced or dropped, and stays up until the program reads it.
 - Only `out` prints, only `halt` halts, and only a mistake of the program's own crashes it. No instruction, valid or not, makes the emulator panic.
 
 These are proved for a whole run, of any program with any damages:
 - **Damage that's overwritten before being read never stops the program.** Take away any number of damages that are overwritten unread, or never read. The run then prints the same, raises the same checks, and ends in the same way at the same cycle. If no damage is read, there's no machine check at all.
 - **Damage makes no silent difference.** The program prints and branches as it does undamaged, until there's a machine check, or it reads error registers that the damage has changed.
+- **`--keep-newest` changes nothing until a record arrives while the slots are full.** Up to that cycle, the two runs have the same events, words and error registers.
 - A run starts at address 0, with no poison, no handler and empty error registers. Each damage lands just before its cycle, in the order given. The run ends at the first halt, crash or fatal check, or else at the cycle limit.
 
 These are proved for verdicts and surveys, of any program with any damages:
@@ -162,6 +186,6 @@ These are proved for verdicts and surveys, of any program with any damages:
 
 Choosing a survey's words, their order and names, the totals, its speed, and putting verdicts into text are only tested. Random surveys are compared with a run for each word and cycle, and samples of them with `run --compare` through the command.
 
-The other proofs stop at what each cycle does and tells, which includes each copy and overwrite of poison. Passing that on to the terminal and the report is only tested. So are the values that `set`, `call` and arithmetic write, where a program goes next (other than into or out of the handler), which of two poisoned registers a record names, the report and its outcomes, the assembler, the byte format and the command line. Random programs with random damage are compared with a plain model of the processor, event by event and through the command, and with their own runs under less damage.
+The other proofs stop at what each cycle does and tells, which includes each copy and overwrite of poison. Passing that on to the terminal and the report is only tested. So are the values that `set`, `call` and arithmetic write, where a program goes next (other than into or out of the handler), which of two poisoned registers a record names, the report and its outcomes, the assembler, the byte format and the command line. Random programs with random damage are compared with a plain model of the processor, event by event and through the command, and with their own runs under less damage. Some are made to overflow the slots, with and without `--keep-newest`.
 
 Outside a cycle, the indexes and sums that the compiler couldn't prove safe are checked at run time.

@@ -85,6 +85,7 @@ test "assembling never overwrites the source" with scenarios {
 const sum_source: [u8] = embed "../examples/sum.asm"
 const recover_source: [u8] = embed "../examples/recover.asm"
 const overflow_source: [u8] = embed "../examples/overflow.asm"
+const newest_source: [u8] = embed "../examples/newest.asm"
 
 fn run_source(source: [u8], options: Str) -> CommandResult {
   write_file("example.asm", source)
@@ -163,6 +164,18 @@ test "overflow.asm does what its comment says" with scenarios {
     expect stdout.contains("from word 22 to r5 (deferred, lost: the slots are full)")
     expect stdout.contains("(recoverable, replacing a milder record in slot 0)")
     expect stdout.contains("its record is lost, to make room for a graver one of damage 1")
+  })
+}
+
+test "newest.asm does what its comment says" with scenarios {
+  options = "-d a@0 -d b@0 -d c@0 -d d@0 -d e@0"
+  with_tool(() => {
+    usual = run_source(newest_source, options)
+    expect usual.exit_code == 3 and usual.stdout.contains("there's no address 65541.")
+
+    saved = run_source(newest_source, "{options} --keep-newest")
+    expect saved.exit_code == 0 and saved.stdout.starts_with("50\n\n")
+    expect saved.stdout.contains("word 16 is overwritten, and is clean again")
   })
 }
 
