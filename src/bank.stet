@@ -1,5 +1,4 @@
 // The error registers: a few slots for records, and a flag that says whether a record was lost.
-import hint
 import ./storage { Address, Place, Tag }
 
 pub const slot_count = 4
@@ -58,6 +57,7 @@ pub type Bank {
 pub fn Bank.new(policy: Policy = :keep_gravest) -> Bank { Bank { policy } }
 
 // Puts the record in the first empty slot. If there's none, the policy says which it replaces.
+// It's too long to be inlined unasked, and a call would slow every run that logs much.
 pub inline fn Bank.log(edit self, record: Record) -> Logged {
   // With `keep_gravest`, a record is only ever replaced by a graver one, and only if none is milder
   // and no slot is empty.
@@ -98,30 +98,37 @@ pub inline fn Bank.log(edit self, record: Record) -> Logged {
     every slot in 0..slot_count { level(@slots[slot]) > level(record) }
   }
 
-  var mildest: Slot = 0
+  if @policy is :keep_newest { return @log_as_newest(record) }
+
+  var mildest: Slot = 0, lowest = rank(@slots[0])
   for slot in 1..slot_count {
-    if rank(@slots[slot]) < rank(@slots[mildest]) { mildest = slot }
+    if rank(@slots[slot]) < lowest { (mildest, lowest) = (slot, rank(@slots[slot])) }
   }
 
   held = @slots[mildest] else {
-    @fill(mildest, record)
+    @slots[mildest] = record
     return :stored(mildest)
   }
 
   @has_lost = true
-  if @policy is :keep_newest { return @replace_oldest(record) }
-  if record.severity.level <= held.severity.level { return :dropped }
-  @fill(mildest, record)
+  if record.severity.level <= lowest { return :dropped }
+  @slots[mildest] = record
   :replaced(mildest, held, :graver)
 }
 
-// A graver record is passed over, however old it is. This and `make_newest` stay out of the hot
-// loop, so as not to slow a run that doesn't need them.
-fn Bank.replace_oldest(edit self, record: Record) -> Logged {
-  hint.no_inline()
+fn Bank.log_as_newest(edit self, record: Record) -> Logged {
+  for slot in 0..slot_count {
+    if @slots[slot] is none {
+      @put_newest(slot, record)
+      return :stored(slot)
+    }
+  }
+
+  // A graver record is passed over, however old it is.
+  @has_lost = true
   for slot in copy @oldest_first {
     if @slots[slot] is some(held) and held.severity.level <= record.severity.level {
-      @fill(slot, record)
+      @put_newest(slot, record)
       return :replaced(slot, held, if held.severity == record.severity { :newer } else { :graver })
     }
   }
@@ -129,14 +136,9 @@ fn Bank.replace_oldest(edit self, record: Record) -> Logged {
   :dropped
 }
 
-inline fn Bank.fill(edit self, slot: Slot, record: Record) {
+// The slot moves to the end of the order, and the others keep theirs.
+fn Bank.put_newest(edit self, slot: Slot, record: Record) {
   @slots[slot] = record
-  if @policy is :keep_newest { @make_newest(slot) }
-}
-
-// The slot moves to the end, and the others keep their order.
-fn Bank.make_newest(edit self, slot: Slot) {
-  hint.no_inline()
   for at in 1..slot_count {
     if @oldest_first[at - 1] == slot { @oldest_first.swap(at - 1, at) }
   }
