@@ -162,30 +162,36 @@ A record goes in the first empty slot. If there's none, the lost flag is raised,
 The poison bit is all that's kept for a word. A damaged word's own bits are worthless, so they hold the number of the damage, which lets the report follow its copies. No instruction can read that number.
 
 ## What's proved, and what's only tested
-An instruction *reads* a word if it depends on it or copies it. The claims take that, and what each instruction names, from its raw bits, by a copy of the table above that shares nothing with the decoder. They hold with and without `--keep-newest`.
+The proofs are about the processor, its runs and their verdicts, with and without `--keep-newest`. Reading your files and options, and all that appears on the terminal, are only tested.
+
+Below, an instruction *reads* a word if it depends on it or copies it. What it depends on is as in the table of instructions above.
 
 These are proved for one cycle, from any state of the machine:
-- **Poison never reaches output or decides a branch.** Unless there's a machine check, a damaged machine prints, branches and computes just as it would with any other values in its poisoned words. The exception is an instruction that reads the error registers when they differ, since those tell of the damage.
-- **No instruction can read a damage's number,** not even from the error registers. Two machines that differ only in those numbers print, branch, compute and fault alike.
-- **There's a machine check exactly when the instruction depends on poison.** It then writes no word and prints nothing. The check is fatal exactly when no handler can be called. Otherwise the handler runs, until `retry` or `skip` goes back.
+- **Poison never reaches output or decides a branch.** Unless there's a machine check, a damaged machine prints, branches and computes just as it would with any other values in its poisoned words. The exception is an instruction that reads the error registers, since those tell of the damage.
+- **No instruction can read a damage's number,** not even from the error registers.
+- **There's a machine check exactly when the instruction depends on poison.** The instruction then writes no word and prints nothing. The check is fatal exactly when no handler can be called. Otherwise the handler runs, until `retry` or `skip` goes back.
 - **`move`, `load` and `store` copy the words that they name, poison and all.** Any other write leaves a clean word in its register, and no other word changes. Damage changes nothing but its word.
-- **Each machine check and each load of poison is logged,** with its true severity, cause, site and place, in the slot described above. Nothing else changes the error registers, except that `clear` empties its slot and `lost` reads and lowers the flag. The program reads the fields as they are.
-- **A record is only replaced when the slots are full, and never by a milder one.** Without `--keep-newest`, the new one has to be graver. With it, the oldest that's no graver goes, each new record becomes the newest, and nothing else changes their order. The flag is raised whenever a record is replaced or dropped, and stays up until the program reads it.
-- Only `out` prints, only `halt` halts, and only a mistake of the program's own crashes it. No instruction, valid or not, makes the emulator panic.
+- **Each machine check and each load of poison makes a record,** with its true severity, cause, site and place. The record takes the slot described above, or is dropped if the slots are full and none may make way. Only `clear` and `lost` change the error registers in any other way, and the program reads them as they are.
+- **A record is only replaced when the slots are full, and never by a milder one.** Without `--keep-newest`, the new one has to be graver. With it, the new one replaces the earliest logged of those that are no graver. The lost flag is raised whenever a record is replaced or dropped, and stays up until the program reads it.
+- Only `out` prints, only `halt` halts, and only a mistake of the program's own crashes it. Carrying out an instruction, valid or not, never makes `mcheck` itself crash.
 
 These are proved for a whole run, of any program with any damages:
 - **Damage that's overwritten before being read never stops the program.** Take away any number of damages that are overwritten unread, or never read. The run then prints the same, raises the same checks, and ends in the same way at the same cycle. If no damage is read, there's no machine check at all.
-- **Damage makes no silent difference.** The program prints and branches as it does undamaged, until there's a machine check, or it reads error registers that the damage has changed.
-- **`--keep-newest` changes nothing until a record arrives while the slots are full.** Up to that cycle, the two runs have the same events, words and error registers.
-- A run starts at address 0, with no poison, no handler and empty error registers. Each damage lands just before its cycle, in the order given. The run ends at the first halt, crash or fatal check, or else at the cycle limit.
+- **Damage makes no difference until the program is told of it,** by a machine check or by reading error registers that the damage has changed. Until then, it prints and branches as it does undamaged. A program that reads those registers can give a wrong answer with no machine check.
+- **`--keep-newest` changes nothing until a record arrives while the slots are full.** Up to that cycle, the two runs have the same output, checks, words and error registers.
+- A run starts at address 0, with no poison, no handler and empty error registers. Each damage lands just before its cycle, and those of one cycle land in the order given. The run ends at the first halt, crash or fatal check, or else at the cycle limit.
 
 These are proved for verdicts and surveys, of any program with any damages:
-- **A run is never called unnoticed or recovered unless it halted and printed exactly what the undamaged run prints.** Each verdict is the one in the table above, and a wrong run's difference is its first. A run that's stopped early, because it repeats, would have reached the limit.
+- **A run is never called unnoticed or recovered unless it halted and printed exactly what the undamaged run prints.** Each verdict is as in the table of verdicts, and the difference named for a wrong run is its first. If a run is called hung early, because it repeats, it would have reached the limit.
 - Runs are judged exactly when the undamaged run halts within its limit, and they get the limit that's given above.
-- **For every word and cycle, a survey gives the verdict of a whole run with that damage added last,** as `run --compare` judges it. A word's spans cover each cycle of the base run once, in order, and neighbors of one verdict are joined.
+- **For every surveyed word and cycle, a survey gives the verdict of a whole run with that damage added last,** as `run --compare` judges it. Each word gets one verdict for each cycle of the base run, in order, and neighboring cycles with the same verdict are joined.
 
-Choosing a survey's words, their order and names, the totals, its speed, and putting verdicts into text are only tested. Random surveys are compared with a run for each word and cycle, and samples of them with `run --compare` through the command.
+These are only tested:
+- The values that `set`, `call` and arithmetic write, and which instruction comes next, except on the way into or out of the handler.
+- Which register a record names, if an instruction depends on two poisoned ones.
+- The report, including each damage's outcome, and the trace.
+- Which words a survey covers, their order and names, its totals and its speed.
+- The assembler, the byte format, the command line, the exit codes, and writing output and verdicts to the terminal.
+- That `mcheck` itself doesn't crash outside an instruction. An index or a sum that isn't proved safe is checked as it runs.
 
-The other proofs stop at what each cycle does and tells, which includes each copy and overwrite of poison. Passing that on to the terminal and the report is only tested. So are the values that `set`, `call` and arithmetic write, where a program goes next (other than into or out of the handler), which of two poisoned registers a record names, the report and its outcomes, the assembler, the byte format and the command line. Random programs with random damage are compared with a plain model of the processor, event by event and through the command, and with their own runs under less damage. Some are made to overflow the slots, with and without `--keep-newest`.
-
-Outside a cycle, the indexes and sums that the compiler couldn't prove safe are checked at run time.
+The tests compare random programs under random damage with a simple second processor, and with their own runs under less damage. Some overflow the slots, with and without `--keep-newest`. Random surveys are compared with a run for each word and cycle. Some of each also go through the command line.
