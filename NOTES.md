@@ -1,7 +1,7 @@
 # Notes
 
 ## Open questions about the spec
-- With `--keep-newest`, may a new record replace an older one that's graver? The ticket says "oldest first" and makes no exception, but SPEC.md and rule 5 say that a milder error never replaces a graver one. Rule 5 is kept: graver records are passed over, and the oldest of the rest makes way. If all four are graver, the new record is lost. So a handler has to `clear` its checks' records, or they leave no room for those of later loads.
+None.
 
 ## Rules that must always hold
 1. A poisoned value never reaches output or decides a branch. Nor is it used in arithmetic, as an address or as an instruction.
