@@ -82,6 +82,19 @@ test "assembling never overwrites the source" with scenarios {
   })
 }
 
+test "assembling leaves another program's source alone" with scenarios {
+  with_tool(() => {
+    write_file("one.asm", "set r1, 1\nout r1\nhalt\n")
+    write_file("two.asm", "set r1, 2\nout r1\nhalt\n")
+    expect_refusal(
+      "assemble one.asm -o two.asm",
+      "--out two.asm: a name that ends in .asm is for assembly, not bytes",
+    )
+    expect run_command("run two.asm")
+      == CommandResult { stdout: "2\n\nThe program halted normally after 3 cycles.\n" }
+  })
+}
+
 const sum_source: [u8] = embed "../examples/sum.asm"
 const recover_source: [u8] = embed "../examples/recover.asm"
 const overflow_source: [u8] = embed "../examples/overflow.asm"
