@@ -12,6 +12,10 @@ import ./stories { Stories }
 import ./survey
 import ./verdicts { DidNotHalt, Standard }
 
+// The harm: bytes take the place of someone's assembly.
+claim before io.save(path, _) { not path.display().ends_with(".asm") }
+claim never uses files except [files.read, io.save]
+
 // Runs a program on an invented processor, damages its memory, and explains what came of that.
 type Command =
   | run(program: cli.File, RunOptions)           // run a byte program, or assembly named *.asm
