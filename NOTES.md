@@ -14,6 +14,7 @@ None.
 8. A run is never called unnoticed or recovered unless it halted and printed exactly what the undamaged run prints.
 9. Judging costs a plain `run` nothing: without `--compare`, it has no default limit and does no extra work.
 10. With `--keep-newest`, a run is just as it is without it until a record arrives while the slots are full. Without it, the ages of records decide nothing, and aren't kept.
+11. `assemble` never writes to a name that ends in `.asm`, not even through a link with another name.
 
 ## Other rules
 - "One extra bit per word" binds the report too: a run keeps nothing else for each word. A damaged word's own 32 bits hold the number of the damage, which is how the report tells one error's copies from another's.
@@ -39,4 +40,4 @@ None.
 - A survey's words don't include one beyond the program that the base run only fetches, or that only a `-d` names. `-w` can choose those, and a word that it chooses twice gets one line.
 - Lines of assembly end in LF or CR LF, and a lone CR doesn't end one. So a file with only CRs that starts with a comment assembles to an empty program.
 - `space` can only use a label that comes before it.
-- `assemble` refuses to write over its source, or to a named pipe.
+- `assemble` refuses to write over its source, or to a named pipe. For its source, the message is "--out is the source file", even if that name ends in `.asm`.

@@ -39,6 +39,7 @@ Then watch a handler mend the damage, overflow the error registers, and run a pr
     ./mcheck run sum.bin -d 18@0 --max-cycles 1000
 
 - `run` reads a file named `*.asm` as assembly, and any other as bytes.
+- `assemble` never writes to a name that ends in `.asm`, whether or not that file exists. It refuses such a name after `-o`, or a link to one, with exit code 2.
 - `-d WORD@CYCLE` poisons a word of memory just before that cycle. Cycles count from 0. The word is an address, a label or a sum of those.
 - `--trace` prints every cycle. `--max-cycles` stops a program that may never end. `--keep-newest` is [described below](#keeping-the-newest-records).
 - It exits with 0 if the program halted, 1 for a fatal machine check, 2 for bad input, 3 if the program crashed by its own mistake, 4 at the cycle limit, and 101 if its output couldn't be written.

@@ -1,5 +1,6 @@
 // The command line, the files and the exit codes.
 import cli
+import file_details
 import io
 import system
 import ./assembler { Assembly, Labels }
@@ -101,6 +102,7 @@ fn perform(command: Command) -> u8 {
         fail BadInput { message: "--out is the source file" }
       }
 
+      refuse_assembly_name(options.out)
       io.save(options.out.path(), image.encode(program))
       0
     }
@@ -163,8 +165,10 @@ fn print(text: Str) {
 }
 
 fn read_program(file: cli.File) -> Assembly {
-  if file.text().ends_with(".asm") { read_assembly(file) } else { read_image(file) }
+  if is_assembly(file.path()) { read_assembly(file) } else { read_image(file) }
 }
+
+fn is_assembly(path: Path) -> Bool { path.display().ends_with(".asm") }
 
 fn read_assembly(file: cli.File) -> Assembly {
   source = io.read_text(file.path())
@@ -177,6 +181,19 @@ fn read_image(file: cli.File) -> Assembly {
   bytes = io.read(file.path(), max_bytes: image.max_bytes)
   program = image.decode(bytes) catch e { fail BadInput { message: "{file.text()}: {e.message}" } }
   Assembly { program }
+}
+
+fn refuse_assembly_name(file: cli.File) {
+  option = "--out {file.text()}"
+  path = file.path()
+  if is_assembly(path) {
+    reject(option, "a name that ends in .asm is for assembly, not bytes")
+  }
+
+  // A save writes to the file that a link leads to, even if it has to create it.
+  if is_assembly(file_details.resolve_link(path)) {
+    reject(option, "it's a link to a name that ends in .asm, which is for assembly, not bytes")
+  }
 }
 
 fn parse_damage(text: Str, labels: Labels) -> Damage {
