@@ -75,6 +75,27 @@ test "a file that isn't a program is refused" with scenarios {
   })
 }
 
+test "a lone carriage return is refused by each command that reads assembly" with scenarios {
+  command = each("run", "run --compare", "survey", "assemble -o p.bin")
+  with_tool(() => {
+    write_file("p.asm", "set r1, 7\nout r1 ; print\rout r1\nhalt\n")
+    expect_refusal("{command} p.asm", "p.asm:2: a carriage return isn't followed by a line feed")
+    expect read_file_bytes("p.bin") is none
+  })
+}
+
+test "lines may end in LF or CR LF, and a byte program may hold a carriage return" with scenarios {
+  with_tool(() => {
+    write_file("p.asm", "set r1, 7\r\nout r1 ; print\r\nout r1\nhalt\r\n")
+    expect run_command("run p.asm")
+      == CommandResult { stdout: "7\n7\n\nThe program halted normally after 4 cycles.\n" }
+
+    write_file("p.bin", [2, 0x10, 0, '\r', 6, 0x10, 0, 0, 1, 0, 0, 0])
+    expect run_command("run p.bin")
+      == CommandResult { stdout: "13\n\nThe program halted normally after 3 cycles.\n" }
+  })
+}
+
 test "assembling never overwrites the source" with scenarios {
   with_tool(() => {
     expect_refusal("assemble print.asm -o ./print.asm", "--out is the source file")
