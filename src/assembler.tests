@@ -92,3 +92,30 @@ test "a damaged source is assembled or refused" (position: u8, inserted: Char) {
     return
   }
 }
+
+// The harm: a line that the user sees is left out of the program.
+test "however its lines end, a source is assembled whole, or refused at its first lone CR" {
+  // Each has the words that it makes. Nothing that's drawn starts with an LF.
+  lines = List.filled_by(3, _ => {
+    each(("out r1", 1), ("word 1, 2 ; é", 2), ("; note", 0), (" ", 0))
+  })
+
+  endings = [each("\n", "\r\n", "\r", "\r\r\n"), each("\n", "\r\n", "\r"), each("", "\r\n", "\r")]
+  source = List.filled_by(3, at => "{lines[at].0}{endings[at]}").join("")
+  if endings.find_where(ending => ending is "\r" | "\r\r\n") is some(at) {
+    expect assemble(source) fails error
+      and error.line == at + 1
+      and error.message.contains("carriage return")
+  } else {
+    expect assemble(source).program.size == lines.sum(line => line.1)
+  }
+}
+
+test "a lone CR is refused wherever it is, ahead of any other mistake" {
+  var source = "frob\r\na: load r1, [ r2 + a ] ; c\n\r\nword 1, 2"
+  at = each(0..=source.size)
+  source.insert(at, "\rx")
+  expect assemble(source) fails error
+    and error.line == source[..at].count("\n") + 1
+    and error.message.contains("carriage return")
+}
