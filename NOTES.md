@@ -38,6 +38,6 @@ None.
 - A run has no cycle limit unless `--max-cycles` or `--compare` gives it one, and one that's interrupted prints no report. Its output reaches a file or a pipe as it runs.
 - A survey prints nothing until it's complete. If its reader closes the pipe, as `head` does, it ends quietly with 141, like `run`.
 - A survey's words don't include one beyond the program that the base run only fetches, or that only a `-d` names. `-w` can choose those, and a word that it chooses twice gets one line.
-- Lines of assembly end in LF or CR LF, and a lone CR doesn't end one. So a file with only CRs that starts with a comment assembles to an empty program.
+- A lone carriage return is reported ahead of any other mistake in the assembly, even one on an earlier line. Its line is counted by line feeds.
 - `space` can only use a label that comes before it.
 - `assemble` refuses to write over its source, or to a named pipe. For its source, the message is "--out is the source file", even if that name ends in `.asm`.

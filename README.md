@@ -148,6 +148,8 @@ An instruction's four bytes are the opcode (plus 0x80 if `x` has a register), `a
 
 In assembly, a line is `label: instruction ; comment`. A number is decimal, hexadecimal as in `0x1f`, a label or a sum of those. `word 1, 2` places data, and `space 8` places zeros.
 
+Lines end in LF or CR LF, in any mix. A carriage return that isn't directly followed by a line feed is refused, even in a comment or as the last byte. The exit code is 2, and the message gives the file and the first such line.
+
 ### Machine checks and the error registers
 An instruction that depends on poison has no effect, and the handler is called in its place. If there's no handler, or it's running already, the check is fatal. There are four slots for records, whose fields all read as 0 while they're empty.
 

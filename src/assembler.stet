@@ -13,6 +13,8 @@ type Statement { line: Int, name: Str, arguments: List<Str> }
 type Operand { base: Register?, number: u16 }
 
 pub fn assemble(source: Str) -> Assembly fails SourceError {
+  refuse_lone_returns(source.bytes)
+
   // The first pass gives each label its address, so that the second can use one before its line.
   var labels: Labels = Map(), statements = List<Statement>(), size: Size = 0
   for index, line in source.lines() {
@@ -44,6 +46,17 @@ pub fn assemble(source: Str) -> Assembly fails SourceError {
 // Works out a sum of numbers and labels, such as `table+2`, outside a program.
 pub fn evaluate(text: Str, labels: Labels) -> u32? {
   sum(text.split('+').list(), labels) catch _ { return none }
+}
+
+// An editor may show a lone CR as the end of a line, or not, so there's no telling what was meant.
+fn refuse_lone_returns(source: [u8]) {
+  var line = 1
+  for at, byte in source {
+    if byte == '\n' { line += 1 }
+    if byte == '\r' and source.get(at + 1) != '\n' {
+      fail SourceError { line, message: "a carriage return isn't followed by a line feed" }
+    }
+  }
 }
 
 fn reject(message: Str) -> never { fail Problem { message } }
