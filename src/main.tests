@@ -213,6 +213,93 @@ test "newest.asm does what its comment says" with scenarios {
   })
 }
 
+test "a handler that leaves by a jump isn't blamed for the main program's instruction"
+    with scenarios {
+  source = """
+    handler h
+    load r1, [a]
+    out r1
+    back: load r2, [b]
+    out r2
+    halt
+    h: jump back
+    a: word 1
+    b: word 2
+    """
+  expected = """
+
+    A machine check stopped the program after 6 cycles: output depended on damage 2.
+
+    Damage 1 (a@0): handled. The program depended on it, and its handler was called.
+      cycle 0                      word 7 is damaged
+      cycle 1     1: load r1, [7]  copied from word 7 to r1 (deferred, logged in slot 0)
+      cycle 2     2: out r1        MACHINE CHECK: output needs r1 (recoverable, logged in slot 1)
+      at the end                   the poison is still in word 7, r1
+
+    Damage 2 (b@0): fatal. It was used while the handler was running. The check at cycle 2 called the handler, and no retry or skip had ended it.
+      cycle 0                      word 8 is damaged
+      cycle 4     3: load r2, [8]  copied from word 8 to r2 (deferred, logged in slot 2)
+      cycle 5     4: out r2        MACHINE CHECK: output needs r2 (fatal, logged in slot 3)
+      at the end                   the poison is still in word 8, r2
+
+    Error registers at the end: 4 records, and the lost flag is clear.
+      slot 0  deferred     load    site 1  word 7  damage 1
+      slot 1  recoverable  output  site 2  r1      damage 1
+      slot 2  deferred     load    site 3  word 8  damage 2
+      slot 3  fatal        output  site 4  r2      damage 2
+
+    """
+  with_tool(() => {
+    expect run_source(source.bytes, "-d a@0 -d b@0")
+      == CommandResult { exit_code: 1, stdout: expected }
+  })
+}
+
+test "a check while the handler runs names the latest check that called it" with scenarios {
+  source = """
+    handler h
+    load r1, [a]
+    out r1
+    out r1
+    halt
+    h: load r2, [b]
+    out r2
+    skip
+    a: word 1
+    b: word 2
+    """
+  expected = """
+    2
+
+    A machine check stopped the program after 9 cycles: output depended on damage 2.
+
+    Damage 1 (a@0): handled. The program depended on it, and its handler was called.
+      cycle 0                      word 8 is damaged
+      cycle 1     1: load r1, [8]  copied from word 8 to r1 (deferred, logged in slot 0)
+      cycle 2     2: out r1        MACHINE CHECK: output needs r1 (recoverable, logged in slot 1)
+      cycle 6     3: out r1        MACHINE CHECK: output needs r1 (recoverable, logged in slot 2)
+      cycle 8     6: out r2        its record is lost, to make room for a graver one of damage 2
+      at the end                   the poison is still in word 8, r1
+
+    Damage 2 (b@5): fatal. It was used while the handler was running. The check at cycle 6 called the handler, and no retry or skip had ended it.
+      cycle 5                      word 9 is damaged
+      cycle 7     5: load r2, [9]  copied from word 9 to r2 (deferred, logged in slot 3)
+      cycle 8     6: out r2        MACHINE CHECK: output needs r2 (fatal, replacing a milder record in slot 0)
+      at the end                   the poison is still in word 9, r2
+
+    Error registers at the end: 4 records, and the lost flag is SET.
+      slot 0  fatal        output  site 6  r2      damage 2
+      slot 1  recoverable  output  site 2  r1      damage 1
+      slot 2  recoverable  output  site 3  r1      damage 1
+      slot 3  deferred     load    site 5  word 9  damage 2
+
+    """
+  with_tool(() => {
+    expect run_source(source.bytes, "-d a@0 -d b@5")
+      == CommandResult { exit_code: 1, stdout: expected }
+  })
+}
+
 test "a report on poison that spreads says how much it leaves out" with scenarios {
   with_tool(() => {
     source = "load r1, [50]\nagain: store r1, [r2+100]\nadd r2, 1\nload r1, [50]\njump again"
