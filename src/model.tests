@@ -10,6 +10,7 @@ pub data Model {
   pc: Int = 0,
   handler: Int? = none,
   interrupted: Int? = none,
+  interrupted_in: Int? = none,  // the cycle of the check that the handler is running for
   slots: List<Fields> = [[0; 4], [0; 4], [0; 4], [0; 4]],
   has_lost: Bool = false,
   keeps_newest: Bool = false,
@@ -131,6 +132,7 @@ fn Model.execute(edit self) {
       site = @interrupted else @stop("crashed")
       next = if opcode == 0x31 { site } else { site + 1 }
       @interrupted = none
+      @interrupted_in = none
     }
     0x33..=0x36 => {
       slot = @bounded_operand(4, base, number, 3)
@@ -193,6 +195,7 @@ fn Model.need(edit self, place: Int, cause: Int) -> Int {
     @log([2, cause, @pc, place], damage)
     @history[damage].push("handled")
     @interrupted = @pc
+    @interrupted_in = @cycles
     @pc = handler
     fail Abandoned {}
   }

@@ -141,7 +141,40 @@ fn expect_same_as_model(trial: Trial) -> Observed {
     expect_same_diary(story, plain.diaries.get(damage) else [])
   }
 
+  expect_same_blame(report.text(real.finish, trial.damages.map(_ => ""), real.stories), plain)
   real
+}
+
+// The harm: the report gives a fatal check a reason that isn't so.
+fn expect_same_blame(report_text: Str, plain: model.Model) {
+  reasons = report_text.lines().filter_map(line => line.cut_text(": fatal. ").1)
+  if plain.ending != "machine check" {
+    expect reasons.is_empty()
+  } else if plain.interrupted_in is some(cycle) {
+    call = "The check at cycle {cycle} called the handler, and no retry or skip had ended it."
+    expect reasons == ["It was used while the handler was running. {call}"]
+  } else {
+    expect reasons == ["The program depended on it, and had no handler."]
+  }
+}
+
+test "a fatal check's reason is the model's, however the handler was called and left before" {
+  // Many earlier checks fill the slots and cut the stories, which mustn't hide the latest.
+  earlier = "out r{each(1, 2)}\n".repeat(each(0, 1, 15))
+  source = """
+    load r1, [200]
+    load r2, [201]
+    handler leave
+    {earlier}
+    handler stay
+    out r{each(1, 2)}
+    back: out r{each(1, 2)}
+    leave: {each("skip", "handler 0\nhandler leave\nskip")}
+    stay: {each("jump back", "out r1", "jump 201", "retry", "skip")}
+    """
+  damages: List<Damage> = [Damage { address: 200, cycle: 0 }, Damage { address: 201, cycle: 0 }]
+  program = assembler.assemble(source).program
+  _ = expect_same_as_model(Trial { setup: Setup { program, policy: each(Policy.all) }, damages })
 }
 
 // A story has the first 8 events and the last 4, and counts the rest.
