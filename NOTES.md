@@ -29,7 +29,7 @@ None.
 - Each load of poison is logged, even of a word that has been logged before. A `move` or a `store` of poison isn't.
 - If an instruction depends on two poisoned registers, the record names `ra`.
 - A poisoned jump or call target has the cause branch. A poisoned handler address or slot number has the cause addressing.
-- The handler shares the program's registers, and counts as running until `retry` or `skip`, wherever it jumps.
+- The handler shares the program's registers.
 - A word that's no instruction, an address above 65535, a slot above 3, or `retry` or `skip` outside the handler crashes the program. No handler is called, and nothing is logged.
 - An instruction's unused fields are ignored, and `rb+n` wraps at 32 bits.
 - A damage that was used is reported as handled or fatal, even if copies of it remain.

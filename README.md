@@ -52,7 +52,7 @@ Then watch a handler mend the damage, overflow the error registers, and run a pr
 | latent | It was never read, and is still there |
 | carried | It was copied but never used, and is still there |
 | handled | It was used, and the handler was called |
-| fatal | It was used with no handler, or inside the handler |
+| fatal | It was used with no handler, or while the handler was running |
 | too late | The run ended before its cycle |
 
 ## Did it survive?
@@ -151,7 +151,11 @@ In assembly, a line is `label: instruction ; comment`. A number is decimal, hexa
 Lines end in LF or CR LF, in any mix. A carriage return that isn't directly followed by a line feed is refused, even in a comment or as the last byte. The exit code is 2, and the message gives the file and the first such line.
 
 ### Machine checks and the error registers
-An instruction that depends on poison has no effect, and the handler is called in its place. If there's no handler, or it's running already, the check is fatal. There are four slots for records, whose fields all read as 0 while they're empty.
+An instruction that depends on poison has no effect, and the handler is called in its place. If there's no handler, or it's running already, the check is fatal. The handler counts as running until `retry` or `skip`, wherever it jumps. So for a check in that time, the report gives the cycle of the latest check that called the handler, whichever damage raised it:
+
+    fatal. It was used while the handler was running. The check at cycle 2 called the handler, and no retry or skip had ended it.
+
+There are four slots for records, whose fields all read as 0 while they're empty.
 
 | Field | Values |
 |-|-|

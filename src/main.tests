@@ -185,7 +185,9 @@ test "recover.asm does what its comment says" with scenarios {
 
     killed = run_source(recover_source, "-d rate@0 -d spare@0")
     expect killed.exit_code == 1 and killed.stdout.contains("r1 now holds damage 2 instead")
-    expect killed.stdout.contains("Damage 2 (spare@0): fatal. The handler itself depended on it")
+    expect killed.stdout.contains(
+      "Damage 2 (spare@0): fatal. It was used while the handler was running. The check at cycle 2 "
+    )
   })
 }
 

@@ -18,10 +18,11 @@ const trace_instruction_width = 26
 pub fn text(finish: Finish, names: [Text], damages: [Story]) -> Text {
   require names.size == damages.size
 
-  ended_in_handler = finish.machine.interrupted is not none
+  last_handled = damages.filter_map(story => story.last_handled).max()
+  running_since = if finish.machine.interrupted is none { none } else { last_handled }
   var report = "{ending_text(finish)}\n"
   for index, story in damages {
-    report.add("\nDamage {index + 1} ({names[index]}): {story_text(story, ended_in_handler)}")
+    report.add("\nDamage {index + 1} ({names[index]}): {story_text(story, running_since)}")
   }
 
   if not damages.is_empty() { report.add("\n{bank_text(finish.machine.errors)}") }
@@ -99,19 +100,26 @@ pub fn ending_text(finish: Finish) -> Text {
   }
 }
 
-table explanation(outcome: Outcome, ended_in_handler: Bool) -> Str {
-  :too_late    | _     => "too late. The run ended before this cycle."
-  :overwritten | _     => "overwritten. The word got a new value before anything read it."
-  :discarded   | _     => "discarded. It was copied, but each copy was overwritten unused."
-  :covered     | _     => "covered. Nothing used it, and other poison replaced its last copy."
-  :latent      | _     => "latent. Nothing read the word after it was damaged."
-  :carried     | _     => "carried. It was copied, but nothing depended on a copy."
-  :handled     | _     => "handled. The program depended on it, and its handler was called."
-  :fatal       | false => "fatal. The program depended on it, and had no handler."
-  :fatal       | true  => "fatal. The handler itself depended on it, and can't be interrupted."
+// `running_since` is the cycle of the check that called the handler, if that was still running.
+fn explanation(outcome: Outcome, running_since: Int?) -> Text {
+  match outcome {
+    :too_late => "too late. The run ended before this cycle."
+    :overwritten => "overwritten. The word got a new value before anything read it."
+    :discarded => "discarded. It was copied, but each copy was overwritten unused."
+    :covered => "covered. Nothing used it, and other poison replaced its last copy."
+    :latent => "latent. Nothing read the word after it was damaged."
+    :carried => "carried. It was copied, but nothing depended on a copy."
+    :handled => "handled. The program depended on it, and its handler was called."
+    :fatal => if running_since is some(cycle) {
+      call = "The check at cycle {cycle} called the handler, and no retry or skip had ended it."
+      "fatal. It was used while the handler was running. {call}"
+    } else {
+      "fatal. The program depended on it, and had no handler."
+    }
+  }
 }
 
-fn story_text(story: Story, ended_in_handler: Bool) -> Text {
+fn story_text(story: Story, running_since: Int?) -> Text {
   var rows = List<List<Text>>(), told = 0
   for entry in story.highlights() {
     skipped = entry.position - told
@@ -124,7 +132,7 @@ fn story_text(story: Story, ended_in_handler: Bool) -> Text {
     rows.push(["at the end", "", "the poison is still in {places_text(story.remaining)}"])
   }
 
-  "{explanation(story.outcome(), ended_in_handler)}\n{indented_table(rows)}"
+  "{explanation(story.outcome(), running_since)}\n{indented_table(rows)}"
 }
 
 fn entry_row(entry: Entry) -> List<Text> {

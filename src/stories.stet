@@ -38,6 +38,7 @@ pub type Story {
   pub readonly omitted: Size = 0,  // the entries between the opening and the closing
   pub readonly closing: List<Entry> = [],
   pub readonly remaining: List<Place> = [],  // where its poison is when the run ends
+  pub readonly last_handled: Int? = none,    // the cycle of its latest check to call the handler
   was_copied: Bool = false,
   was_fatal: Bool = false,
   first_use: Entry? = none,
@@ -82,6 +83,7 @@ fn Story.add(edit self, cycle: Int, step: Step?, incident: Incident) {
     :used(record, _) => {
       if @first_use is none { @first_use = entry }
       @was_fatal = record.severity == :fatal
+      if not @was_fatal { @last_handled = cycle }
     }
   }
 
