@@ -4,10 +4,12 @@ set -eu
 
 [ -c /dev/full ] || { echo "there's no /dev/full" > "$SKIP_FILE"; exit 0; }
 
+# A run has a second to stop. That's of the processor's time, since the machine may be busy.
 expect_loss_is_told() {
   code=0
-  "$PROGRAM" "$@" > /dev/full 2> err || code=$?
-  [ "$code" = 101 ] && grep -q output err || { echo "$ending: $*: exit code $code, and '$(cat err)'"; exit 1; }
+  (ulimit -t 1; exec "$PROGRAM" "$@") > /dev/full 2> err || code=$?
+  [ "$code" = 101 ] && [ "$(cat err)" = 'mcheck: output was lost: "standard output": the disk is full' ] ||
+    { echo "$ending: $*: exit code $code, and '$(cat err)'"; exit 1; }
 }
 
 # It halts, is stopped by a check, crashes or reaches the limit, after little output or a lot.
@@ -30,3 +32,7 @@ printf 'halt\n' > halt.asm
 expect_loss_is_told run halt.asm --compare
 expect_loss_is_told survey halt.asm
 expect_loss_is_told survey halt.asm -w 0..65535
+
+ending='it never ends'
+printf 'a: out r1\njump a\n' > endless.asm
+expect_loss_is_told run endless.asm
