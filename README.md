@@ -43,6 +43,7 @@ Then watch a handler mend the damage, overflow the error registers, and run a pr
 - `-d WORD@CYCLE` poisons a word of memory just before that cycle. Cycles count from 0. The word is an address, a label or a sum of those.
 - `--trace` prints every cycle. `--max-cycles` stops a program that may never end. `--keep-newest` is [described below](#keeping-the-newest-records).
 - It exits with 0 if the program halted, 1 for a fatal machine check, 2 for bad input, 3 if the program crashed by its own mistake, 4 at the cycle limit, and 101 if its output couldn't be written.
+- A run stops within a second of printing something that can't be written, as on a full disk, even with `--trace` or if the program never ends. It waits for a reader that's only slow, and a closed pipe ends it quietly with 141.
 
 | Outcome | What became of the damage |
 |-|-|
@@ -186,7 +187,7 @@ These are proved for a whole run, of any program with any damages:
 - **Damage that's overwritten before being read never stops the program.** Take away any number of damages that are overwritten unread, or never read. The run then prints the same, raises the same checks, and ends in the same way at the same cycle. If no damage is read, there's no machine check at all.
 - **Damage makes no difference until the program is told of it,** by a machine check or by reading error registers that the damage has changed. Until then, it prints and branches as it does undamaged. A program that reads those registers can give a wrong answer with no machine check.
 - **`--keep-newest` changes nothing until a record arrives while the slots are full.** Up to that cycle, the two runs have the same output, checks, words and error registers.
-- A run starts at address 0, with no poison, no handler and empty error registers. Each damage lands just before its cycle, and those of one cycle land in the order given. The run ends at the first halt, crash or fatal check, or else at the cycle limit.
+- A run starts at address 0, with no poison, no handler and empty error registers. Each damage lands just before its cycle, and those of one cycle land in the order given. Unless lost output stops it, the run ends at the first halt, crash or fatal check, or else at the cycle limit.
 
 These are proved for verdicts and surveys, of any program with any damages:
 - **A run is never called unnoticed or recovered unless it halted and printed exactly what the undamaged run prints.** Each verdict is as in the table of verdicts, and the difference named for a wrong run is its first. If a run is called hung early, because it repeats, it would have reached the limit.

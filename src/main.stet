@@ -60,8 +60,9 @@ type LostOutput { error: io.Error }
 const bad_input_code: u8 = 2
 const lost_output_code: u8 = 101
 
-// Output to a file or a pipe is buffered, and a program that never ends has to be killed. A flush
-// for every line would be ten times slower.
+// Output to a file or a pipe is buffered, and a program may never end. So a run flushes this often,
+// which is also when it finds that output was lost. A flush for every line would be ten times
+// slower.
 const cycles_per_flush = 1 << 16
 
 table exit_code(ending: Ending) -> u8 {
@@ -122,16 +123,22 @@ fn run(file: cli.File, options: RunOptions) -> Ending {
   }
 
   var stories = Stories.new(plan.damages), flushed_at: Cycle = 0
-  finish = session.run(setup, plan, happening => {
-    stories.observe(happening)
-    if options.trace { Console.print(report.trace_line(happening)) }
-    :ran(step) = happening else return
-    if step.event is :printed(value) { Console.print("{value}") }
-    if step.cycle - flushed_at >= cycles_per_flush {
-      _ = Stdout.flush()  // If this fails, so will writing the report.
-      flushed_at = step.cycle
-    }
-  })
+  finish = session.run(
+    setup,
+    plan,
+    happening => {
+      stories.observe(happening)
+      if options.trace { Console.print(report.trace_line(happening)) }
+      :ran(step) = happening else return
+      if step.event is :printed(value) { Console.print("{value}") }
+    },
+    cycle => {
+      if cycle - flushed_at >= cycles_per_flush {
+        flush()
+        flushed_at = cycle
+      }
+    },
+  )
 
   text = report.text(finish, options.damage, stories.finish(finish.machine.words))
   print("\n{text.trim_end()}\n")
@@ -163,6 +170,9 @@ fn setup_of(assembly: Assembly, keep_newest: Bool) -> Setup {
 fn print(text: Str) {
   io.with_stdout(add => add(text)) catch error { fail LostOutput { error } }
 }
+
+// This waits for a slow reader, and fails if anything that was printed earlier has been lost.
+fn flush() { print("") }
 
 fn read_program(file: cli.File) -> Assembly {
   if is_assembly(file.path()) { read_assembly(file) } else { read_image(file) }

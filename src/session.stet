@@ -31,18 +31,32 @@ pub type Ending = halted | machine_check(Cause, Tag) | crashed(Mistake) | out_of
 
 pub data Finish { ending: Ending, cycles: Cycle, machine: Machine }
 
-pub fn run(setup: Setup, plan: Plan, observe: fn(Happening)) -> Finish {
+// `check_in` is given the cycle of each step that the observer has seen. It may fail, which is the
+// only way to abandon a run.
+pub fn run<E>(
+  setup: Setup,
+  plan: Plan,
+  observe: fn(Happening),
+  check_in: fn(Cycle) fails E = carry_on,
+) -> Finish fails E {
   // It leaves the machine as the plain run does.
-  claim result.machine == plain_run.after(setup, plan.damages, result.cycles)
-
-  // It ends at the first cycle that ends a program, or else at the limit.
-  claim every cycle in 0..result.cycles - 1 {
-    ending_of(plain_run.event(setup, plan.damages, cycle)) is none
+  claim if succeeds {
+    result.machine == plain_run.after(setup, plan.damages, result.cycles)
   }
 
-  claim result.ending == (last_ending(setup, plan.damages, result.cycles) else :out_of_cycles)
-  claim result.cycles <= (plan.max_cycles else Int.max_value())
-  claim if result.ending is :out_of_cycles {
+  // It ends at the first cycle that ends a program, or else at the limit.
+  claim if succeeds {
+    every cycle in 0..result.cycles - 1 {
+      ending_of(plain_run.event(setup, plan.damages, cycle)) is none
+    }
+  }
+
+  claim if succeeds {
+    result.ending == (last_ending(setup, plan.damages, result.cycles) else :out_of_cycles)
+  }
+
+  claim if succeeds { result.cycles <= (plan.max_cycles else Int.max_value()) }
+  claim if succeeds and result.ending is :out_of_cycles {
     result.cycles == (plan.max_cycles else Int.max_value())
   }
 
@@ -52,9 +66,11 @@ pub fn run(setup: Setup, plan: Plan, observe: fn(Happening)) -> Finish {
       return Finish { ending, cycles: ongoing.cycle, machine: ongoing.machine }
     }
 
-    _ = ongoing.advance(plan.stride, observe)
+    check_in(ongoing.advance(plan.stride, observe).cycle)
   }
 }
+
+pub fn carry_on(_cycle: Cycle) {}
 
 // A run that its caller moves along. Until it ends, the damage of `cycle` has landed, and that
 // cycle's instruction is next. A copy can be given more damage, and go its own way.
