@@ -698,6 +698,79 @@ test "a survey of a long run" with scenarios {
   })
 }
 
+test "a survey doesn't wait for the limit if a handler with a loop retries for ever"
+    with scenarios {
+  source = """
+    handler h
+    load r1, [a]
+    out r1
+    halt
+    h: set r8, 0
+    l: clear r8
+    add r8, 1
+    move r9, r8
+    less r9, 4
+    jnz r9, l
+    retry
+    a: word 1
+    """
+  expected = """
+    word 0: 0 fatal, 1-3 unnoticed
+    word 1: 0-1 hung, 2-3 unnoticed
+    word 2: 0-2 hung, 3 unnoticed
+    word 3: 0-3 hung
+    word 4 (h): 0-3 unnoticed
+    word 5 (l): 0-3 unnoticed
+    word 6 (l+1): 0-3 unnoticed
+    word 7 (l+2): 0-3 unnoticed
+    word 8 (l+3): 0-3 unnoticed
+    word 9 (l+4): 0-3 unnoticed
+    word 10 (l+5): 0-3 unnoticed
+    word 11 (a): 0-1 hung, 2-3 unnoticed
+
+    Total: 36 unnoticed, 0 recovered, 0 wrong, 1 fatal, 0 crashed, 11 hung
+
+    """
+  with_tool(() => {
+    expect survey_source(source.bytes, "--max-cycles 1000000000000")
+      == CommandResult { stdout: expected }
+  })
+}
+
+test "a handler that mends the damage at its 5,000th try isn't hung" with scenarios {
+  source = """
+    handler h
+    load r1, [a]
+    out r1
+    halt
+    h: set r8, 0
+    l: clear r8
+    add r8, 1
+    move r9, r8
+    less r9, 4
+    jnz r9, l
+    load r9, [tries]
+    sub r9, 1
+    store r9, [tries]
+    jnz r9, again
+    set r1, 1
+    again: set r9, 0
+    retry
+    a: word 1
+    tries: word 5000
+    """
+  expected = """
+    word 17 (a): 0-1 recovered, 2-3 unnoticed
+
+    Total: 2 unnoticed, 2 recovered, 0 wrong, 0 fatal, 0 crashed, 0 hung
+
+    """
+  with_tool(() => {
+    expect survey_source(source.bytes, "-w a --max-cycles 1000000000000")
+      == CommandResult { stdout: expected }
+  })
+}
+
 test "a word has no name beyond the program's end, or in a byte program" with scenarios {
   with_tool(() => {
     expect survey_source("start: halt\nend:".bytes, "-w 65535 -w start..end").stdout.lines()[..3]

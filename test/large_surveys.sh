@@ -35,6 +35,16 @@ write_sum 'handler caught' retry
 expect_total '3028042 unnoticed, 0 recovered, 0 wrong, 1 fatal, 0 crashed, 3049017 hung' sum.asm
 expect_total '3028042 unnoticed, 0 recovered, 0 wrong, 1 fatal, 0 crashed, 3049017 hung' sum.asm --max-cycles 1000000000
 expect_total '3028042 unnoticed, 0 recovered, 0 wrong, 1 fatal, 0 crashed, 3049017 hung' sum.asm --max-cycles 1000000000 --keep-newest
+write_sum 'handler caught' 'set r8, 0
+next:   clear r8
+        add r8, 1
+        move r9, r8
+        less r9, 4
+        jnz r9, next
+        retry'
+for policy in '' --keep-newest; do
+  expect_total '3064072 unnoticed, 0 recovered, 0 wrong, 1 fatal, 0 crashed, 3049017 hung' sum.asm --max-cycles 1000000000000 $policy
+done
 
 # A program that fills memory, with a label on each line. Each word is fatal until it has run.
 awk 'BEGIN { for (i = 0; i < 65535; i++) print "at" i ": add r1, 1"; print "halt" }' > full.asm
