@@ -1,5 +1,6 @@
 import random
 import ./assembler
+import ./bank { Policy }
 import ./isa { Instruction, Op }
 import ./model
 import ./random_runs
@@ -65,6 +66,82 @@ test "an endless loop is hung at once, though its records take turns in the slot
   setup = Setup { program: assembler.assemble(source).program, policy: :keep_newest }
   standard = Standard.new(setup, Int.max_value())
   expect standard.judge([Damage { address: 50, cycle: 0 }]).verdict == :hung
+}
+
+// Code that always ends, with loops up to `depth` deep. It has few states, so if it's run again and
+// again, the machine repeats.
+fn draw_work(edit rng: random.Rng, depth: Int) -> Text {
+  var source = ""
+  for _ in 0..=rng.below(3) {
+    source.add(match rng.below(if depth == 0 { 5 } else { 9 }) {
+      0 => "load r2, [5000]\n"
+      1 => "clear {rng.below(4)}\n"
+      2 => "lost r3\n"
+      3 => "xor r{4 + rng.below(2)}, 1\n"
+      4 => in_memory(draw_address(edit rng, 0), "add r6, 1\nand r6, 3\n")
+      else => draw_loop(edit rng, depth)
+    })
+  }
+
+  source
+}
+
+// It counts in a register or in memory.
+fn draw_loop(edit rng: random.Rng, depth: Int) -> Text {
+  laps = 1 + rng.below(12)
+  label = "loop{rng.below(1 << 60)}"
+  body = "{label}: {draw_work(edit rng, depth - 1)}"
+  if rng.below(2) == 0 {
+    counter = "r{7 + depth}"
+    return "set {counter}, {laps}\n{body}sub {counter}, 1\njnz {counter}, {label}\n"
+  }
+
+  address = draw_address(edit rng, depth)
+  start = in_memory(address, "set r6, {laps}\n")
+  count = in_memory(address, "sub r6, 1\nset r7, 0\nless r7, r6\n")
+  "{start}{body}{count}jnz r7, {label}\n"
+}
+
+// Each depth has a word near the program, and one at the top of memory.
+fn draw_address(edit rng: random.Rng, depth: Int) -> Int {
+  if rng.below(2) == 0 { 4000 + depth } else { 65535 - depth }
+}
+
+// Works on a word in r6, and leaves no trace of it there.
+fn in_memory(address: Int, work: Str) -> Text {
+  "load r6, [{address}]\n{work}store r6, [{address}]\nset r6, 0\n"
+}
+
+// The handler waits once for up to 15,000 cycles, so the repeat may begin late.
+fn judge_looping_handler(edit rng: random.Rng, policy: Policy, ending: Str) -> Verdict {
+  source = """
+    set r15, {1 + rng.below(5000)}
+    handler on
+    load r1, [5000]
+    out r1
+    halt
+    on: jz r15, work
+    sub r15, 1
+    jump on
+    work: {draw_work(edit rng, 3)}
+    {ending}
+    """
+  setup = Setup { program: assembler.assemble(source).program, policy }
+  Standard.new(setup, Int.max_value()).judge([Damage { address: 5000, cycle: 0 }]).verdict
+}
+
+// The limit can't be reached, so this only ends if each repeat is seen.
+test "a run that repeats is hung at once, whatever loops lie inside" (seed: u64, policy: Policy) {
+  var rng = random.new(seed)
+  ending = rng.choice(["retry", "out r0\nretry", "jump work"]) else panic("there are endings")
+  expect judge_looping_handler(edit rng, policy, ending) == :hung
+}
+
+test "a run that repeats but for one word isn't hung" (seed: u64, policy: Policy) {
+  var rng = random.new(seed)
+  count = in_memory(draw_address(edit rng, 4), "add r6, 1\nmove r7, r6\nless r7, 100\n")
+  ending = "{count}jnz r7, again\nset r1, 0\nagain: set r7, 0\nretry"
+  expect judge_looping_handler(edit rng, policy, ending) == :recovered
 }
 
 test "a loop isn't endless if later damage ends it" {
