@@ -74,7 +74,8 @@ pub fn Story.highlights(self) -> List<Entry> {
   entries + @closing
 }
 
-fn Story.add(edit self, cycle: Int, step: Step?, incident: Incident) {
+// It's too long to be inlined unasked, and a call would slow every run that has many events.
+inline fn Story.add(edit self, cycle: Int, step: Step?, incident: Incident) {
   entry = Entry { position: @opening.size + @omitted + @closing.size, cycle, step, incident }
   match incident {
     :landed(_) | :record_replaced(_, _) => {}
