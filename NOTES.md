@@ -15,6 +15,7 @@ None.
 9. Judging costs a plain `run` nothing: without `--compare`, it has no default limit and does no extra work.
 10. With `--keep-newest`, a run is just as it is without it until a record arrives while the slots are full. Without it, the ages of records decide nothing, and aren't kept.
 11. `assemble` never writes to a name that ends in `.asm`, not even through a link with another name.
+12. A run is only called hung if it would have reached its limit.
 
 ## Other rules
 - "One extra bit per word" binds the report too: a run keeps nothing else for each word. A damaged word's own 32 bits hold the number of the damage, which is how the report tells one error's copies from another's.

@@ -97,7 +97,9 @@ The extra damage comes after any `-d` damages, so you can ask what a second erro
 - The words are the program's, and any other that the base run loads or stores. `-w` chooses them instead, as `WORD` or `WORD..WORD` with both ends included, and may be repeated.
 - A word in the program is named by the nearest label at or before it. The total counts pairs of a word and a cycle.
 - It exits with 0 whatever the verdicts, 2 for bad input or an undamaged run that doesn't halt, and 101 if its output couldn't be written.
-- It makes one run each time the base run fetches or loads a surveyed word. So its time can grow with the square of the cycles, and `-w` helps with a long program. A run that hangs takes its whole limit, unless its machine is seen to repeat exactly.
+- It makes one run each time the base run fetches or loads a surveyed word. So its time can grow with the square of the cycles, and `-w` helps with a long program.
+- If a judged run's whole machine repeats exactly, with no damage still to come, it's called hung without waiting for the limit. Its time then doesn't grow with the limit, whatever loops lie inside the repeat, with or without `--keep-newest`.
+- The base run may take its whole limit, and so may a run that never repeats, or that still awaits damage. So may `run --compare`, which prints the run's output and its report.
 
 ## Keeping the newest records
 A program that copies a few damaged words fills the four error slots with loads that no longer matter, and the record of the load that does matter is dropped. `run` and `survey` take `--keep-newest` for the other design, in which old records make way for new ones. Here it lets a handler find the word to mend:
@@ -170,7 +172,7 @@ A record goes in the first empty slot. If there's none, the lost flag is raised,
 The poison bit is all that's kept for a word. A damaged word's own bits are worthless, so they hold the number of the damage, which lets the report follow its copies. No instruction can read that number.
 
 ## What's proved, and what's only tested
-The proofs are about the processor, its runs and their verdicts, with and without `--keep-newest`. Reading your files and options, and all that appears on the terminal, are only tested.
+All but one of the proofs are about the processor, its runs and their verdicts, with and without `--keep-newest`. Reading your files and options, and all that appears on the terminal, are only tested.
 
 Below, an instruction *reads* a word if it depends on it or copies it. What it depends on is as in the table of instructions above.
 
@@ -194,11 +196,14 @@ These are proved for verdicts and surveys, of any program with any damages:
 - Runs are judged exactly when the undamaged run halts within its limit, and they get the limit that's given above.
 - **For every surveyed word and cycle, a survey gives the verdict of a whole run with that damage added last,** as `run --compare` judges it. Each word gets one verdict for each cycle of the base run, in order, and neighboring cycles with the same verdict are joined.
 
+This is proved of the command itself:
+- **It never saves a file under a given name that ends in `.asm`,** and has no other way to change a file. Refusing a link to such a name is only tested.
+
 These are only tested:
 - The values that `set`, `call` and arithmetic write, and which instruction comes next, except on the way into or out of the handler.
 - Which register a record names, if an instruction depends on two poisoned ones.
 - The report, including each damage's outcome, and the trace.
-- Which words a survey covers, their order and names, its totals and its speed.
+- Which words a survey covers, their order and names, its totals and its speed. That includes whether each repeat is seen.
 - The assembler, the byte format, the command line, the exit codes, and writing output and verdicts to the terminal.
 - That `mcheck` itself doesn't crash outside an instruction. An index or a sum that isn't proved safe is checked as it runs.
 

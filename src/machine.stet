@@ -258,7 +258,8 @@ inline fn Machine.write(edit self, place: Place, word: Word) -> Tag? {
   erased
 }
 
-fn Machine.copy_poison(edit self, tag: Tag, from: Place, to: Place) -> Event {
+// The hot loop is compiled once for each `stops_at`, so this and the next aren't inlined unasked.
+inline fn Machine.copy_poison(edit self, tag: Tag, from: Place, to: Place) -> Event {
   record = Record { severity: :deferred, cause: :load, site: u16(@pc), place: from, tag }
   logged = if from < memory_words { some(@errors.log(record)) } else { none }
   erased = @write(to, :poison(tag))
@@ -268,7 +269,7 @@ fn Machine.copy_poison(edit self, tag: Tag, from: Place, to: Place) -> Event {
 
 // The instruction has no effect. A handler can't be interrupted, since there's room for only one
 // return address.
-fn Machine.raise_check(edit self, cause: Cause, place: Place, tag: Tag) -> Event {
+inline fn Machine.raise_check(edit self, cause: Cause, place: Place, tag: Tag) -> Event {
   var record = Record { severity: :fatal, cause, site: u16(@pc), place, tag }
   if @handler is some(handler) and @interrupted is none {
     record.severity = :recoverable

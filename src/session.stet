@@ -118,8 +118,14 @@ pub fn Run.start(setup: Setup, plan: Plan, observe: fn(Happening)) -> Run {
   Run { machine, limit, pause, ending, schedule, setup: proof_only(setup) }
 }
 
-// Runs up to `stride` cycles, and returns the last. Those before it were quiet.
-pub inline fn Run.advance(edit self, stride: Stride, observe: fn(Happening)) -> Step {
+// Runs up to `stride` cycles, and returns the last. Those before it were quiet, and didn't leave a
+// machine that it `stops_at`.
+pub inline fn Run.advance(
+  edit self,
+  stride: Stride,
+  observe: fn(Happening),
+  stops_at: fn(Machine) -> Bool = no_machine,
+) -> Step {
   require @ending is none
   claim @is_of(old @setup, (old self).damages(), old @limit)
   claim old @cycle < @cycle <= old @cycle + stride
@@ -132,6 +138,7 @@ pub inline fn Run.advance(edit self, stride: Stride, observe: fn(Happening)) -> 
     edit @machine,
     @cycle,
     @cycle + min(stride, @pause - @cycle),
+    stops_at,
     @setup,
     proof_only(@schedule.damages),
   )
@@ -149,6 +156,8 @@ pub inline fn Run.advance(edit self, stride: Stride, observe: fn(Happening)) -> 
 
   step
 }
+
+pub fn no_machine(_machine: Machine) -> Bool { false }
 
 // Damages a word now, as if the plan had ended with that damage.
 pub fn Run.add_damage(edit self, address: Address) {
@@ -234,12 +243,14 @@ fn Schedule.land(
   pause
 }
 
-// This is the hot loop. It returns the first step that isn't quiet, or else the last before
-// `pause`. The setup and the damages are only there for the claims, and cost nothing.
+// This is the hot loop. It returns the first step that isn't quiet or that it's told to stop at,
+// or else the last before `pause`. The setup and the damages are only there for the claims, and
+// cost nothing.
 fn run_until_event(
   edit machine: Machine,
   start: Cycle,
   pause: Cycle,
+  stops_at: fn(Machine) -> Bool,
   setup: ProofOnly<Setup>,
   damages: ProofOnly<List<Damage>>,
 ) -> Step {
@@ -259,7 +270,10 @@ fn run_until_event(
     pc = machine.pc
     fetched = if pc < memory_words { some(machine.words.get(pc)) } else { none }
     event = machine.step()
-    if event is not :quiet or cycle + 1 == pause { return Step { cycle, pc, fetched, event } }
+    if event is not :quiet or cycle + 1 == pause or stops_at(machine) {
+      return Step { cycle, pc, fetched, event }
+    }
+
     cycle += 1
     proof plain_run.nothing_lands(machine, damages, cycle, 0, damages.size)
   }

@@ -60,6 +60,32 @@ pub inline fn Storage.set(edit self, place: Place, word: Word) {
   }
 }
 
+// Returns the first word that differs, looking from `start` to the end and then from the beginning.
+pub fn Storage.find_difference(self, other: Storage, start: Place) -> Place? {
+  @find_difference_in(other, start, place_count) else @find_difference_in(other, 0, start)
+}
+
+fn Storage.find_difference_in(self, other: Storage, start: Place, end: Int) -> Place? {
+  var place: Int = start
+  while place < end {
+    if place % marks_per_group == 0 and @has_same_group(other, place / marks_per_group) {
+      place += marks_per_group
+    } else if @get(place) == other.get(place) {
+      place += 1
+    } else {
+      return place
+    }
+  }
+
+  none
+}
+
+fn Storage.has_same_group(self, other: Storage, group: Int) -> Bool {
+  first = group * marks_per_group
+  end = first + marks_per_group
+  @marks[group] == other.marks[group] and @bits[first..end] == other.bits[first..end]
+}
+
 inline fn Storage.is_marked(self, place: Place) -> Bool {
   @marks[place / marks_per_group] & mask(place % marks_per_group) != 0
 }

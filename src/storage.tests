@@ -15,3 +15,16 @@ test "there's exactly one extra bit for each word" {
 }
 
 expect place_name(65535) == "word 65535" and place_name(register(3)) == "r3"
+
+test "the search for a difference goes around from its start, and sees bits and marks" {
+  places = [0, 15, 16, 17, memory_words - 1, memory_words, place_count - 1]
+  (first, second, start) = (each(places), each(places), each(places))
+  blank = Storage.new()
+  var changed = Storage.new()
+  expect changed.find_difference(blank, start) is none
+
+  changed.set(first, :clean(1))
+  changed.set(second, :poison(Tag(0)))
+  expect changed.find_difference(blank, start)
+    == [first, second].min_by(place => (place - start).floor_mod(place_count))
+}

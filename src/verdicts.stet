@@ -1,9 +1,9 @@
 // Judges a run against the undamaged run of the same program.
-import ./machine { Setup }
+import ./machine { Machine, Setup }
 import ./plain_run
 import ./plain_verdicts { State, Summary, summary }
 import ./session { Cycle, Damage, Finish, Plan, Run, Stride }
-import ./storage { Address }
+import ./storage { Address, register }
 
 // These give the limits when the user doesn't.
 const undamaged_limit = 1_000_000
@@ -110,12 +110,17 @@ pub fn Trial.start(standard: Standard, damages: [Damage]) -> Trial {
   Trial { run: Run.start(standard.setup, Plan { damages, max_cycles: standard.limit }, _ => {}) }
 }
 
-pub fn Trial.advance(edit self, standard: Standard, stride: Stride) {
+pub fn Trial.advance(
+  edit self,
+  standard: Standard,
+  stride: Stride,
+  stops_at: fn(Machine) -> Bool = session.no_machine,
+) {
   proved require @is_of(standard, @run.damages()) and @run.ending is none
   claim @is_of(standard, (old @run).damages())
   claim old @run.cycle < @run.cycle <= old @run.cycle + stride
 
-  event = @run.advance(stride, _ => {}).event
+  event = @run.advance(stride, _ => {}, stops_at).event
   proof plain_verdicts.quiet_cycles(standard.setup, @run.damages(), old @run.cycle, @run.cycle - 1)
   if event is :checked(_, _) { @had_check = true }
   if event is :printed(value) {
@@ -163,8 +168,9 @@ pub fn Trial.finish(take self, standard: Standard) -> Judgement {
         waited += trial.run.cycle - start
       }
       none => {
+        start = trial.run.cycle
         if trial.finds_endless_loop(standard, wait) { return Judgement { verdict: :hung } }
-        waited = 0
+        waited = trial.run.cycle - start
         wait *= 4
       }
       some(:halted) => return trial.judge_output(standard)
@@ -175,8 +181,8 @@ pub fn Trial.finish(take self, standard: Standard) -> Judgement {
   }
 }
 
-// Runs until the same instruction is next again, for at most that many cycles. If the whole machine
-// is then as it was, and no damage is to come, it can only go around until the limit.
+// Runs for that many cycles, unless the whole machine is as it was first. If no damage is to come,
+// it can then only go around until the limit.
 fn Trial.finds_endless_loop(edit self, standard: Standard, cycles: Int) -> Bool {
   spec damages = (old @run).damages()
   proved require @is_of(standard, @run.damages()) and @run.ending is none
@@ -187,18 +193,30 @@ fn Trial.finds_endless_loop(edit self, standard: Standard, cycles: Int) -> Bool 
 
   if @run.pause < @run.limit { return false }
   earlier = copy @run.machine
-  for _ in 0..cycles {
-    invariant @is_of(standard, damages) and @run.ending is none and @run.cycle >= old @run.cycle
+  start = @run.cycle
 
-    @advance(standard, 1)
+  // Comparing all of the words is slow, so that waits until one that differed is as it was again.
+  var witness = register(0)
+  while @run.cycle - start < cycles {
+    invariant @is_of(standard, damages) and @run.ending is none and @run.cycle >= start
+
+    (pc, word) = (earlier.pc, earlier.words.get(witness))
+    left = cycles - (@run.cycle - start)
+    @advance(standard, left, now => now.pc == pc and now.words.get(witness) == word)
     if @run.ending is not none { return false }
-    if @run.machine.pc != earlier.pc { continue }
 
-    // With `keep_newest` the slots take turns, so a loop may need several laps to repeat exactly.
-    if @run.machine.errors.oldest_first != earlier.errors.oldest_first { continue }
-    if @run.machine != earlier { return false }
-    proof plain_verdicts.repeats(standard.setup, damages, old @run.cycle, @run.cycle, @run.limit)
-    return true
+    now = @run.machine
+    if now.pc != pc or now.words.get(witness) != word { continue }
+    if now.errors != earlier.errors { continue }
+    if now.handler != earlier.handler or now.interrupted != earlier.interrupted { continue }
+    if now == earlier {
+      proof plain_verdicts.repeats(standard.setup, damages, start, @run.cycle, @run.limit)
+      return true
+    }
+
+    // The words take turns, so that a few that often change back can't hide one that never does.
+    witness =
+      now.words.find_difference(earlier.words, witness) else panic("all but the words are the same")
   }
 
   false

@@ -46,6 +46,21 @@ for policy in '' --keep-newest; do
   expect_total '3064072 unnoticed, 0 recovered, 0 wrong, 1 fatal, 0 crashed, 3049017 hung' sum.asm --max-cycles 1000000000000 $policy
 done
 
+# Only a far-off word ever differs for long. Looking for a repeat mustn't compare memory at each lap.
+cat > count.asm <<END
+        handler count
+        load r1, [100]
+        out r1
+        halt
+count:  xor r2, 1
+        load r3, [65535]
+        add r3, 1
+        store r3, [65535]
+        set r3, 0
+        jump count
+END
+expect_total '2 unnoticed, 0 recovered, 0 wrong, 0 fatal, 0 crashed, 2 hung' count.asm -w 100 --max-cycles 100000000
+
 # A program that fills memory, with a label on each line. Each word is fatal until it has run.
 awk 'BEGIN { for (i = 0; i < 65535; i++) print "at" i ": add r1, 1"; print "halt" }' > full.asm
 "$PROGRAM" survey full.asm > out
