@@ -59,7 +59,7 @@ count:  xor r2, 1
         set r3, 0
         jump count
 END
-expect_total '2 unnoticed, 0 recovered, 0 wrong, 0 fatal, 0 crashed, 2 hung' count.asm -w 100 --max-cycles 100000000
+expect_total '2 unnoticed, 0 recovered, 0 wrong, 0 fatal, 0 crashed, 2 hung' count.asm -w 100 --max-cycles 30000000
 
 # A program that fills memory, with a label on each line. Each word is fatal until it has run.
 awk 'BEGIN { for (i = 0; i < 65535; i++) print "at" i ": add r1, 1"; print "halt" }' > full.asm
