@@ -1,5 +1,7 @@
 # Reviews
 
+Gaps 1, 3, 5, 7 and 9 below have since been fixed, and the owner has settled 2 as it stands. Gaps 4, 6 and 8 are as described.
+
 ## 2027-01-07, at 41ccf74: no bug found
 
 ### What was tried
