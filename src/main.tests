@@ -1159,3 +1159,236 @@ test "a survey keeps the newest in each of its runs, if it's asked to" with scen
     expect survey_source(mend_source.bytes, options) == CommandResult { stdout: usual }
   })
 }
+
+test "a byte program's report on damage that's never used" with scenarios {
+  source = """
+    load r1, [a]
+    store r0, [a]
+    set r1, 0
+    load r2, [b]
+    store r2, [c]
+    halt
+    a: word 1
+    b: word 2
+    c: word 3
+    d: word 4
+    """
+  expected = """
+
+    The program halted normally after 6 cycles.
+
+    Damage 1 (6@0): discarded. It was copied, but each copy was overwritten unused.
+      cycle 0                    word 6 is damaged
+      cycle 0  0: load r1, [6]   copied from word 6 to r1 (deferred, logged in slot 0)
+      cycle 1  1: store r0, [6]  word 6 is overwritten, and is clean again
+      cycle 2  2: set r1, 0      r1 is overwritten, and is clean again
+
+    Damage 2 (7@0): carried. It was copied, but nothing depended on a copy.
+      cycle 0                       word 7 is damaged
+      cycle 3     3: load r2, [7]   copied from word 7 to r2 (deferred, logged in slot 1)
+      cycle 4     4: store r2, [8]  copied from r2 to word 8
+      at the end                    the poison is still in word 7, word 8, r2
+
+    Damage 3 (8@0): covered. Nothing used it, and other poison replaced its last copy.
+      cycle 0                    word 8 is damaged
+      cycle 4  4: store r2, [8]  word 8 now holds damage 2 instead
+
+    Damage 4 (9@0): latent. Nothing read the word after it was damaged.
+      cycle 0       word 9 is damaged
+      at the end    the poison is still in word 9
+
+    Damage 5 (9@6): too late. The run ended before this cycle.
+
+    Error registers at the end: 2 records, and the lost flag is clear.
+      slot 0  deferred  load  site 0  word 6  damage 1
+      slot 1  deferred  load  site 3  word 7  damage 2
+
+    """
+  with_tool(() => {
+    write_file("mix.asm", source)
+    expect run_command("assemble mix.asm -o mix.bin") == CommandResult {}
+    expect run_command("run mix.bin -d 6@0 -d 7@0 -d 8@0 -d 9@0 -d 9@6")
+      == CommandResult { stdout: expected }
+  })
+}
+
+test "keeping the newest, a load's record is lost if the slots hold four checks" with scenarios {
+  source = """
+    handler h
+    load r1, [a]
+    out r1
+    out r1
+    out r1
+    out r1
+    load r2, [b]
+    halt
+    h: skip
+    a: word 1
+    b: word 2
+    """
+  expected = """
+
+    The program halted normally after 12 cycles.
+
+    Damage 1 (a@0): handled. The program depended on it, and its handler was called.
+      cycle 0                      word 9 is damaged
+      cycle 1     1: load r1, [9]  copied from word 9 to r1 (deferred, logged in slot 0)
+      cycle 2     2: out r1        MACHINE CHECK: output needs r1 (recoverable, logged in slot 1)
+      cycle 4     3: out r1        MACHINE CHECK: output needs r1 (recoverable, logged in slot 2)
+      cycle 6     4: out r1        MACHINE CHECK: output needs r1 (recoverable, logged in slot 3)
+      cycle 8     5: out r1        MACHINE CHECK: output needs r1 (recoverable, replacing a milder record in slot 0)
+      cycle 8     5: out r1        its record is lost, to make room for a graver one of damage 1
+      at the end                   the poison is still in word 9, r1
+
+    Damage 2 (b@0): carried. It was copied, but nothing depended on a copy.
+      cycle 0                       word 10 is damaged
+      cycle 10    6: load r2, [10]  copied from word 10 to r2 (deferred, lost: the slots are full)
+      at the end                    the poison is still in word 10, r2
+
+    Error registers at the end: 4 records, and the lost flag is SET.
+      slot 0  recoverable  output  site 5  r1  damage 1
+      slot 1  recoverable  output  site 2  r1  damage 1
+      slot 2  recoverable  output  site 3  r1  damage 1
+      slot 3  recoverable  output  site 4  r1  damage 1
+
+    """
+  with_tool(() => {
+    expect run_source(source.bytes, "--keep-newest -d a@0 -d b@0")
+      == CommandResult { stdout: expected }
+  })
+}
+
+test "a handler that skips a damaged instruction is traced, and judged wrong" with scenarios {
+  source = """
+    handler h
+    set r1, 5
+    call r15, double
+    out r1
+    halt
+    double: shl r1, 1
+    jump r15
+    h: skip
+    """
+  expected = """
+    cycle 0                                damage 1: word 5 is damaged
+    cycle 0     0: handler 7
+    cycle 1     1: set r1, 5
+    cycle 2     2: call r15, 5
+    cycle 3     5: (poison)                damage 1: MACHINE CHECK: an instruction fetch needs word 5 (recoverable, logged in slot 0)
+    cycle 4     7: skip
+    cycle 5     6: jump r15
+    cycle 6     3: out r1
+    5
+    cycle 7     4: halt
+
+    The program halted normally after 8 cycles.
+
+    Damage 1 (double@0): handled. The program depended on it, and its handler was called.
+      cycle 0                  word 5 is damaged
+      cycle 3     5: (poison)  MACHINE CHECK: an instruction fetch needs word 5 (recoverable, logged in slot 0)
+      at the end               the poison is still in word 5
+
+    Error registers at the end: 1 record, and the lost flag is clear.
+      slot 0  recoverable  fetch  site 5  word 5  damage 1
+
+    Verdict: wrong. Output 1 was 5, and should be 10.
+
+    """
+  with_tool(() => {
+    expect run_source(source.bytes, "-d double@0 --trace --compare")
+      == CommandResult { stdout: expected }
+  })
+}
+
+test "a long story is cut on both sides of its first check" with scenarios {
+  source = """
+    handler h
+    set r2, 8
+    l: load r1, [a]
+    store r1, [r2+100]
+    sub r2, 1
+    jnz r2, l
+    out r1
+    load r3, [a]
+    load r3, [a]
+    load r3, [a]
+    load r3, [a]
+    load r3, [a]
+    halt
+    h: skip
+    a: word 1
+    """
+  expected = """
+
+    The program halted normally after 42 cycles.
+
+    Damage 1 (a@0): handled. The program depended on it, and its handler was called.
+      cycle 0                            word 14 is damaged
+      cycle 2     2: load r1, [14]       copied from word 14 to r1 (deferred, logged in slot 0)
+      cycle 3     3: store r1, [r2+100]  copied from r1 to word 108
+      cycle 6     2: load r1, [14]       copied from word 14 to r1 (deferred, logged in slot 1)
+      cycle 7     3: store r1, [r2+100]  copied from r1 to word 107
+      cycle 10    2: load r1, [14]       copied from word 14 to r1 (deferred, logged in slot 2)
+      cycle 11    3: store r1, [r2+100]  copied from r1 to word 106
+      cycle 14    2: load r1, [14]       copied from word 14 to r1 (deferred, logged in slot 3)
+      ...                                9 more events
+      cycle 34    6: out r1              MACHINE CHECK: output needs r1 (recoverable, replacing a milder record in slot 0)
+      ...                                2 more events
+      cycle 37    8: load r3, [14]       copied from word 14 to r3 (deferred, lost: the slots are full)
+      cycle 38    9: load r3, [14]       copied from word 14 to r3 (deferred, lost: the slots are full)
+      cycle 39    10: load r3, [14]      copied from word 14 to r3 (deferred, lost: the slots are full)
+      cycle 40    11: load r3, [14]      copied from word 14 to r3 (deferred, lost: the slots are full)
+      at the end                         the poison is still in word 14, word 101, word 102, word 103, word 104, word 105 and 5 more
+
+    Error registers at the end: 4 records, and the lost flag is SET.
+      slot 0  recoverable  output  site 6  r1       damage 1
+      slot 1  deferred     load    site 2  word 14  damage 1
+      slot 2  deferred     load    site 2  word 14  damage 1
+      slot 3  deferred     load    site 2  word 14  damage 1
+
+    """
+  with_tool(() => {
+    expect run_source(source.bytes, "-d a@0") == CommandResult { stdout: expected }
+  })
+}
+
+test "a survey whose base run hangs covers each cycle up to the limit" with scenarios {
+  source = """
+    handler h
+    load r1, [a]
+    out r1
+    halt
+    h: retry
+    a: word 1
+    """
+  expected = """
+    word 0: 0 fatal, 1-11 hung
+    word 1: 0-11 hung
+    word 2: 0-11 hung
+    word 3: 0-11 hung
+    word 4 (h): 0-11 fatal
+    word 5 (a): 0-11 hung
+
+    Total: 0 unnoticed, 0 recovered, 0 wrong, 13 fatal, 0 crashed, 59 hung
+
+    """
+  with_tool(() => {
+    expect survey_source(source.bytes, "-d a@0 --max-cycles 12")
+      == CommandResult { stdout: expected }
+  })
+}
+
+test "assembly under another name is run as bytes" with scenarios {
+  ending = "The program crashed at address 0 after 1 cycle: 0x73657420 isn't an instruction."
+  with_tool(() => {
+    write_file("p.s", "set r1, 42\nout r1\nhalt \n")
+    expect run_command("run p.s") == CommandResult { exit_code: 3, stdout: "\n{ending}\n" }
+  })
+}
+
+test "a lone carriage return is reported ahead of an earlier mistake" with scenarios {
+  with_tool(() => {
+    write_file("p.asm", "frob\nout r1\r\nhalt\r")
+    expect_refusal("survey p.asm", "p.asm:3: a carriage return isn't followed by a line feed")
+  })
+}
