@@ -40,10 +40,10 @@ Then watch a handler mend the damage, overflow the error registers, and run a pr
 
 - `run` reads a file named `*.asm` as assembly, and any other as bytes.
 - `assemble` never writes to a name that ends in `.asm`, whether or not that file exists. It refuses such a name after `-o`, or a link to one, with exit code 2.
-- `-d WORD@CYCLE` poisons a word of memory just before that cycle. Cycles count from 0. The word is an address, a label or a sum of those.
-- `--trace` prints every cycle. `--max-cycles` stops a program that may never end. `--keep-newest` is [described below](#keeping-the-newest-records).
+- `-d WORD@CYCLE` poisons a word of memory just before that cycle. Cycles count from 0. The word is an address, a label or a sum of those. Only memory can be damaged, so poison reaches a register by being loaded.
+- `--trace` prints every cycle. A run has no cycle limit unless `--max-cycles` or `--compare` gives it one. `--keep-newest` is [described below](#keeping-the-newest-records).
 - It exits with 0 if the program halted, 1 for a fatal machine check, 2 for bad input, 3 if the program crashed by its own mistake, 4 at the cycle limit, and 101 if its output couldn't be written.
-- A run stops within a second of printing something that can't be written, as on a full disk, even with `--trace` or if the program never ends. It waits for a reader that's only slow, and a closed pipe ends it quietly with 141.
+- A run stops within a second of printing something that can't be written, as on a full disk, even with `--trace` or if the program never ends. It waits for a reader that's only slow, and a closed pipe ends a run or a survey quietly with 141.
 
 | Outcome | What became of the damage |
 |-|-|
@@ -119,7 +119,7 @@ A program that copies a few damaged words fills the four error slots with loads 
     ...
     Verdict: recovered.
 
-- The first empty slot is still used first. If there's none, the lost flag is raised, and the new record takes the slot of the oldest one that's no graver. The others stay where they are.
+- The first empty slot is still used first. If there's none, the lost flag is raised, and the new record takes the slot of the oldest one that's no graver, even if a later one is milder still. The others stay where they are.
 - **A milder record still never replaces a graver one.** So a load's record passes over a machine check's, however old that is, and is dropped if all four are checks. A handler should `clear` the records that it has dealt with.
 - A record's age goes by when it was logged, so one that goes into a cleared slot is the newest. A damage's new record may push out an old one of its own.
 - In a survey, it applies to the base run and to every judged run.
