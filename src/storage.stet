@@ -62,12 +62,23 @@ pub inline fn Storage.set(edit self, place: Place, word: Word) {
 
 // Returns the first word that differs, looking from `start` to the end and then from the beginning.
 pub fn Storage.find_difference(self, other: Storage, start: Place) -> Place? {
+  claim (result is none) == (self == other)
+
+  // This is several times as quick as a search that finds nothing.
+  if self == other { return none }
+  proof words_tell_all(self, other)
   @find_difference_in(other, start, place_count) else @find_difference_in(other, 0, start)
 }
 
 fn Storage.find_difference_in(self, other: Storage, start: Place, end: Int) -> Place? {
+  claim if result is none {
+    every at in start..end { @get(at) == other.get(at) }
+  }
+
   var place: Int = start
   while place < end {
+    invariant every at in start..min(place, end) { @get(at) == other.get(at) }
+
     if place % marks_per_group == 0 and @has_same_group(other, place / marks_per_group) {
       place += marks_per_group
     } else if @get(place) == other.get(place) {
@@ -84,6 +95,32 @@ fn Storage.has_same_group(self, other: Storage, group: Int) -> Bool {
   first = group * marks_per_group
   end = first + marks_per_group
   @marks[group] == other.marks[group] and @bits[first..end] == other.bits[first..end]
+}
+
+// Storage has no bit that isn't part of some word.
+proof fn words_tell_all(first: Storage, second: Storage) {
+  spec has_same_words = every place in 0..place_count { first.get(place) == second.get(place) }
+  claim if has_same_words { first == second }
+
+  prove every group in 0..place_count / marks_per_group {
+    if has_same_words { first.marks[group] == second.marks[group] }
+  } by {
+    prove every bit in 0..marks_per_group {
+      first.get(group * marks_per_group + bit) == second.get(group * marks_per_group + bit)
+    }
+
+    prove every bit in 0..marks_per_group {
+      first.is_marked(group * marks_per_group + bit)
+        == second.is_marked(group * marks_per_group + bit)
+    }
+
+    bits_tell_all(first.marks[group], second.marks[group])
+  }
+}
+
+proof fn bits_tell_all(first: u16, second: u16) {
+  require every bit in 0..marks_per_group { (first & mask(bit) != 0) == (second & mask(bit) != 0) }
+  claim first == second
 }
 
 inline fn Storage.is_marked(self, place: Place) -> Bool {

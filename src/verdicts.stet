@@ -3,16 +3,17 @@ import ./machine { Machine, Setup }
 import ./plain_run
 import ./plain_verdicts { State, Summary, summary }
 import ./session { Cycle, Damage, Finish, Plan, Run, Stride }
-import ./storage { Address, register }
+import ./snapshot { Snapshot }
+import ./storage { Address }
 
 // These give the limits when the user doesn't.
 const undamaged_limit = 1_000_000
 const slowdown_allowed = 10
 const extra_cycles_allowed = 1000
 
-// Looking for an endless loop takes a copy of the machine, which costs thousands of cycles' time.
-// So a trial runs this long before its first look, and four times as long before each later one.
-const first_look_after = 1024
+// A trial looks for a repeat in rounds. `Trial.run_until_repeat` says how, and why that's enough.
+const first_round_cycles = 1024
+const round_growth = 4
 
 pub type Verdict =
   | unnoticed  // It halted with the same output, and had no machine check.
@@ -156,34 +157,65 @@ pub fn Trial.finish(take self, standard: Standard) -> Judgement {
     )
   }
 
-  var trial = self, waited: Cycle = 0, wait: Stride = first_look_after
-  loop {
-    invariant trial.is_of(standard, damages)
+  var trial = self
+  if trial.run_until_repeat(standard) { return Judgement { verdict: :hung } }
 
-    proof plain_verdicts.stays_ended(standard.setup, damages, trial.run.cycle, standard.limit)
-    match trial.run.ending {
-      none if waited < wait => {
-        start = trial.run.cycle
-        trial.advance(standard, wait - waited)
-        waited += trial.run.cycle - start
-      }
-      none => {
-        start = trial.run.cycle
-        if trial.finds_endless_loop(standard, wait) { return Judgement { verdict: :hung } }
-        waited = trial.run.cycle - start
-        wait *= 4
-      }
-      some(:halted) => return trial.judge_output(standard)
-      some(:machine_check(_, _)) => return Judgement { verdict: :fatal }
-      some(:crashed(_)) => return Judgement { verdict: :crashed }
-      some(:out_of_cycles) => return Judgement { verdict: :hung }
-    }
+  proof plain_verdicts.stays_ended(standard.setup, damages, trial.run.cycle, standard.limit)
+  match trial.run.ending else panic("a run that isn't seen to repeat is run to its end") {
+    :halted => trial.judge_output(standard)
+    :machine_check(_, _) => Judgement { verdict: :fatal }
+    :crashed(_) => Judgement { verdict: :crashed }
+    :out_of_cycles => Judgement { verdict: :hung }
   }
 }
 
-// Runs for that many cycles, unless the whole machine is as it was first. If no damage is to come,
-// it can then only go around until the limit.
-fn Trial.finds_endless_loop(edit self, standard: Standard, cycles: Int) -> Bool {
+// Runs to the end, or else returns true as soon as the whole machine is seen to repeat.
+//
+// Each round is four times as long as the last, and spends its first quarter on a look for a
+// repeat. A look takes a snapshot, which costs thousands of cycles' time, and slows the cycles that
+// it watches. So the first round has none, and most trials end within it.
+//
+// Every repeat is found, unless the limit comes first. With no damage to come, a machine that has
+// repeated once goes around the same lap for ever. The looks begin ever later and last ever longer,
+// so one of them begins on that lap and lasts for the whole of it, and then meets its own snapshot.
+fn Trial.run_until_repeat(edit self, standard: Standard) -> Bool {
+  spec damages = (old @run).damages()
+  proved require @is_of(standard, @run.damages())
+  claim @is_of(standard, damages)
+  claim if result {
+    summary(standard.setup, damages, standard.limit).state is :running
+  } else {
+    @run.ending is not none
+  }
+
+  var round_cycles = first_round_cycles, round_end = @run.cycle + first_round_cycles
+  loop {
+    invariant @is_of(standard, damages)
+
+    @run_to(standard, round_end)
+    if @run.ending is not none { return false }
+
+    round_cycles *= round_growth
+    round_end += round_cycles
+    if @look_for_repeat(standard, @run.cycle + round_cycles / round_growth) { return true }
+  }
+}
+
+// Runs until that cycle is next, or the run ends.
+fn Trial.run_to(edit self, standard: Standard, end: Int) {
+  spec damages = (old @run).damages()
+  proved require @is_of(standard, @run.damages())
+  claim @is_of(standard, damages)
+
+  while @run.ending is none and @run.cycle < end {
+    invariant @is_of(standard, damages)
+
+    @advance(standard, end - @run.cycle)
+  }
+}
+
+// Runs as `run_to` does, but stops and returns true if the machine comes back to how it is now.
+fn Trial.look_for_repeat(edit self, standard: Standard, end: Int) -> Bool {
   spec damages = (old @run).damages()
   proved require @is_of(standard, @run.damages()) and @run.ending is none
   claim @is_of(standard, damages)
@@ -191,32 +223,21 @@ fn Trial.finds_endless_loop(edit self, standard: Standard, cycles: Int) -> Bool 
     summary(standard.setup, damages, standard.limit).state is :running
   }
 
+  // Damage that's still to come could end any loop, so a repeat would show nothing.
   if @run.pause < @run.limit { return false }
-  earlier = copy @run.machine
-  start = @run.cycle
 
-  // Comparing all of the words is slow, so that waits until one that differed is as it was again.
-  var witness = register(0)
-  while @run.cycle - start < cycles {
+  spec start = @run.cycle
+  var earlier = Snapshot.new(@run.machine)
+  while @run.cycle < end {
     invariant @is_of(standard, damages) and @run.ending is none and @run.cycle >= start
+    invariant earlier.machine == old @run.machine
 
-    (pc, word) = (earlier.pc, earlier.words.get(witness))
-    left = cycles - (@run.cycle - start)
-    @advance(standard, left, now => now.pc == pc and now.words.get(witness) == word)
+    @advance(standard, end - @run.cycle, now => earlier.may_match(now))
     if @run.ending is not none { return false }
-
-    now = @run.machine
-    if now.pc != pc or now.words.get(witness) != word { continue }
-    if now.errors != earlier.errors { continue }
-    if now.handler != earlier.handler or now.interrupted != earlier.interrupted { continue }
-    if now == earlier {
+    if earlier.matches(@run.machine) {
       proof plain_verdicts.repeats(standard.setup, damages, start, @run.cycle, @run.limit)
       return true
     }
-
-    // The words take turns, so that a few that often change back can't hide one that never does.
-    witness =
-      now.words.find_difference(earlier.words, witness) else panic("all but the words are the same")
   }
 
   false
