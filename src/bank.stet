@@ -98,47 +98,50 @@ pub inline fn Bank.log(edit self, record: Record) -> Logged {
     every slot in 0..slot_count { level(@slots[slot]) > level(record) }
   }
 
-  if @policy is :keep_newest { return @log_as_newest(record) }
-
-  var mildest: Slot = 0, lowest = rank(@slots[0])
-  for slot in 1..slot_count {
-    if rank(@slots[slot]) < lowest { (mildest, lowest) = (slot, rank(@slots[slot])) }
-  }
-
-  held = @slots[mildest] else {
-    @slots[mildest] = record
-    return :stored(mildest)
-  }
-
-  @has_lost = true
-  if record.severity.level <= lowest { return :dropped }
-  @slots[mildest] = record
-  :replaced(mildest, held, :graver)
-}
-
-fn Bank.log_as_newest(edit self, record: Record) -> Logged {
   for slot in 0..slot_count {
     if @slots[slot] is none {
-      @put_newest(slot, record)
+      @put(slot, record)
       return :stored(slot)
     }
   }
 
-  // A graver record is passed over, however old it is.
   @has_lost = true
-  for slot in copy @oldest_first {
-    if @slots[slot] is some(held) and held.severity.level <= record.severity.level {
-      @put_newest(slot, record)
-      return :replaced(slot, held, if held.severity == record.severity { :newer } else { :graver })
+  chosen = match @policy {
+    :keep_gravest => @mildest_below(record.severity)
+    :keep_newest => @oldest_up_to(record.severity)
+  }
+
+  slot = chosen else return :dropped
+  held = @slots[slot] else panic("the slots are full")
+  @put(slot, record)
+  :replaced(slot, held, if held.severity == record.severity { :newer } else { :graver })
+}
+
+// Returns the slot of the first of the mildest records, if that's milder than `severity`.
+inline fn Bank.mildest_below(self, severity: Severity) -> Slot? {
+  var mildest: Slot? = none, lowest = severity.level
+  for slot in 0..slot_count {
+    if @slots[slot] is some(held) and held.severity.level < lowest {
+      (mildest, lowest) = (slot, held.severity.level)
     }
   }
 
-  :dropped
+  mildest
 }
 
-// The slot moves to the end of the order, and the others keep theirs.
-fn Bank.put_newest(edit self, slot: Slot, record: Record) {
+// Returns the slot of the oldest record that's no graver than `severity`.
+inline fn Bank.oldest_up_to(self, severity: Severity) -> Slot? {
+  for slot in @oldest_first {
+    if @slots[slot] is some(held) and held.severity.level <= severity.level { return slot }
+  }
+
+  none
+}
+
+// With `keep_newest`, the slot moves to the end of the order, and the others keep theirs.
+inline fn Bank.put(edit self, slot: Slot, record: Record) {
   @slots[slot] = record
+  if @policy is :keep_gravest { return }
   for at in 1..slot_count {
     if @oldest_first[at - 1] == slot { @oldest_first.swap(at - 1, at) }
   }
@@ -157,8 +160,6 @@ pub fn Bank.take_lost_flag(edit self) -> Bool {
 
   replace(edit @has_lost, false)
 }
-
-fn rank(slot: Record?) -> u32 { slot?.severity.level else 0 }
 
 // The claims' own order of gravity, which doesn't share the code's.
 pub spec fn level(slot: Record?) -> Int {
