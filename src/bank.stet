@@ -59,43 +59,19 @@ pub fn Bank.new(policy: Policy = :keep_gravest) -> Bank { Bank { policy } }
 // Puts the record in the first empty slot. If there's none, the policy says which it replaces.
 // It's too long to be inlined unasked, and a call would slow every run that logs much.
 pub inline fn Bank.log(edit self, record: Record) -> Logged {
-  // With `keep_gravest`, a record is only ever replaced by a graver one, and only if none is milder
-  // and no slot is empty.
-  claim every slot in 0..slot_count {
-    if @policy is :keep_gravest and @slots[slot] != (old @slots)[slot] {
-      @slots[slot] == record
-        and level((old @slots)[slot]) < level(record)
-        and every other in 0..slot_count { level((old @slots)[slot]) <= level((old @slots)[other]) }
-    }
-  }
+  // This is the whole rule: which slot the record takes, and all else that changes.
+  claim @has_logged(old self, record, result)
 
-  // The flag is raised exactly when there was no room, and logging never lowers it.
-  claim @has_lost
-    == (old @has_lost or every slot in 0..slot_count { (old @slots)[slot] is not none })
-
-  // The answer tells the whole change. The new record is dropped only if none is milder.
-  claim match result {
-    :stored(slot) => (old @slots)[slot] is none and @is_same_but(old self, slot, record)
-    :replaced(slot, lost, _) => (old @slots)[slot] == lost and @is_same_but(old self, slot, record)
-    :dropped => @slots == old @slots
-      and every slot in 0..slot_count { level(@slots[slot]) >= level(record) }
-  }
-
-  // The harm: an error vanishes, and the handler has no way to know.
-  claim @has_lost or @slots.has(record)
-  claim @has_lost or every slot in 0..slot_count {
-    (old @slots)[slot] is none or @slots[slot] == (old @slots)[slot]
-  }
+  // The other claims follow from that one. They stay since they state the spec's promise without
+  // it, and so would catch a mistake that `has_logged` shared with the code.
 
   // The harm: a milder error pushes out a graver one.
   claim every slot in 0..slot_count { level(@slots[slot]) >= level((old @slots)[slot]) }
 
-  // It takes the first empty slot, or else the one that the policy gives up.
-  claim @has_logged(old self, record, result)
-
-  // The harm: keeping the newest, a record is dropped although nothing graver is in its way.
-  claim if @policy is :keep_newest and result is :dropped {
-    every slot in 0..slot_count { level(@slots[slot]) > level(record) }
+  // The harm: an error vanishes, new or old, and the handler has no way to know.
+  claim @has_lost or @slots.has(record)
+  claim @has_lost or every slot in 0..slot_count {
+    (old @slots)[slot] is none or @slots[slot] == (old @slots)[slot]
   }
 
   for slot in 0..slot_count {

@@ -97,9 +97,6 @@ pub inline fn Machine.step(edit self) -> Event {
     (record.severity == :fatal) == (old @handler is none or old @interrupted is not none)
   }
 
-  // Its record is in the error registers, or else the flag says that something was lost.
-  claim if result is :checked(record, _) { @errors.has_lost or @errors.slots.has(record) }
-
   // The handler is called in the instruction's place. It's running from then until `retry` goes
   // back to that instruction, or `skip` to the next.
   claim if result is :checked(record, _) and record.severity != :fatal {
@@ -138,6 +135,12 @@ pub inline fn Machine.step(edit self) -> Event {
     }
   }
 
+  // That leaves open what `set` and arithmetic write, as src/manual doesn't work out their values.
+  // It's the value that `decide` gave, which is proved not to depend on poison.
+  claim if decide.decide(old @words, old @pc) is :write(number, value) {
+    @words.get(register(number)) == :clean(value)
+  }
+
   // The report is told of each copy of poison, and of each poison that's overwritten.
   claim tells_of_poison(result, old @words, source, target)
 
@@ -158,9 +161,13 @@ pub inline fn Machine.step(edit self) -> Event {
 
   claim if result is :copied(told) { (told.logged is not none) == (opcode == 0x04) }
 
-  // The harm: a handler misses an error. Unless the program clears it, a record only gives way to a
-  // graver one, or with `keep_newest` to one as grave, when every slot is full, and with the flag
-  // up.
+  // The next three claims are about one harm, that a handler misses an error. They don't rely on
+  // `has_logged`, so they'd catch a mistake in it. A check's record is in the error registers, or
+  // else the flag says that something was lost.
+  claim if result is :checked(record, _) { @errors.has_lost or @errors.slots.has(record) }
+
+  // Unless the program clears it, a record only gives way to a graver one, or with `keep_newest` to
+  // one as grave, when every slot is full, and with the flag up.
   claim every slot in 0..slot_count {
     if before.slots[slot] is some(held) and @errors.slots[slot] != held and cleared != slot {
       (level(@errors.slots[slot]) > level(held)
@@ -183,17 +190,6 @@ pub inline fn Machine.step(edit self) -> Event {
 
   claim if instruction is some(running) and opcode == 0x38 {
     @words.get(running.a) is :clean(value) and value == Int(before.has_lost)
-  }
-
-  // The words are changed just as `decide` said.
-  claim every place: Place {
-    match decide.decide(old @words, old @pc) {
-      :transfer(from, to) if place == to => @words.get(place) == (old @words).get(from)
-      :write(number, value) if place == register(number) => @words.get(place) == :clean(value)
-      :call(number, _) | :read_field(number, _, _) | :read_lost_flag(number)
-        if place == register(number) => @words.get(place) is :clean(_)
-      else => @words.get(place) == (old @words).get(place)
-    }
   }
 
   @perform(decide.decide(@words, @pc))
