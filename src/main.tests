@@ -4,10 +4,20 @@ import ./isa { Op }
 import ./random_runs
 import ./verdicts
 
+const sum_source: [u8] = embed "../examples/sum.asm"
+const recover_source: [u8] = embed "../examples/recover.asm"
+const overflow_source: [u8] = embed "../examples/overflow.asm"
+const newest_source: [u8] = embed "../examples/newest.asm"
 const print_source = "load r1, [value]\nout r1\nhalt\nvalue: word 42\n"
 
 fn with_tool(scene: fn()) {
   scenarios.run(main, autostart: false, files: [("print.asm", print_source)], scene)
+}
+
+// Saves the source as example.asm, and runs the command on it.
+fn mcheck(command: Str, source: [u8], options: Str = "") -> CommandResult {
+  write_file("example.asm", source)
+  run_command("{command} example.asm {options}")
 }
 
 fn expect_refusal(arguments: Str, message: Str) {
@@ -116,16 +126,6 @@ test "assembling leaves another program's source alone" with scenarios {
   })
 }
 
-const sum_source: [u8] = embed "../examples/sum.asm"
-const recover_source: [u8] = embed "../examples/recover.asm"
-const overflow_source: [u8] = embed "../examples/overflow.asm"
-const newest_source: [u8] = embed "../examples/newest.asm"
-
-fn run_source(source: [u8], options: Str) -> CommandResult {
-  write_file("example.asm", source)
-  run_command("run example.asm {options}")
-}
-
 test "the whole report" with scenarios {
   expected = """
 
@@ -156,7 +156,7 @@ test "the whole report" with scenarios {
 
     """
   with_tool(() => {
-    expect run_source(sum_source, "-d total@0 -d note@0 -d total@23 -d 0@99")
+    expect mcheck("run", sum_source, "-d total@0 -d note@0 -d total@23 -d 0@99")
       == CommandResult { exit_code: 1, stdout: expected }
   })
 }
@@ -171,7 +171,7 @@ test "sum.asm does what its comment says" with scenarios {
       ("note@0", "carried"),
       ("again@5", "fatal"),
     )
-    stdout = run_source(sum_source, "-d {damage}").stdout
+    stdout = mcheck("run", sum_source, "-d {damage}").stdout
     expect stdout.contains("Damage 1 ({damage}): {outcome}.")
     expect stdout.starts_with(if outcome == "fatal" { "\nA machine check" } else { "42\n\n" })
   })
@@ -179,11 +179,11 @@ test "sum.asm does what its comment says" with scenarios {
 
 test "recover.asm does what its comment says" with scenarios {
   with_tool(() => {
-    mended = run_source(recover_source, "-d rate@0")
+    mended = mcheck("run", recover_source, "-d rate@0")
     expect mended.exit_code == 0 and mended.stdout.starts_with("42\n\n")
     expect mended.stdout.contains("Damage 1 (rate@0): handled.")
 
-    killed = run_source(recover_source, "-d rate@0 -d spare@0")
+    killed = mcheck("run", recover_source, "-d rate@0 -d spare@0")
     expect killed.exit_code == 1 and killed.stdout.contains("r1 now holds damage 2 instead")
     expect killed.stdout.contains(
       "Damage 2 (spare@0): fatal. It was used while the handler was running. The check at cycle 2 "
@@ -193,9 +193,9 @@ test "recover.asm does what its comment says" with scenarios {
 
 test "overflow.asm does what its comment says" with scenarios {
   with_tool(() => {
-    expect run_source(overflow_source, "-d a@0").stdout.starts_with("1\n2\n0\n0\n0\n\n")
+    expect mcheck("run", overflow_source, "-d a@0").stdout.starts_with("1\n2\n0\n0\n0\n\n")
 
-    stdout = run_source(overflow_source, "-d a@0 -d b@0 -d c@0 -d d@0 -d e@0").stdout
+    stdout = mcheck("run", overflow_source, "-d a@0 -d b@0 -d c@0 -d d@0 -d e@0").stdout
     expect stdout.starts_with("2\n1\n1\n1\n1\n\n")
     expect stdout.contains("from word 22 to r5 (deferred, lost: the slots are full)")
     expect stdout.contains("(recoverable, replacing a milder record in slot 0)")
@@ -206,10 +206,10 @@ test "overflow.asm does what its comment says" with scenarios {
 test "newest.asm does what its comment says" with scenarios {
   options = "-d a@0 -d b@0 -d c@0 -d d@0 -d e@0"
   with_tool(() => {
-    usual = run_source(newest_source, options)
+    usual = mcheck("run", newest_source, options)
     expect usual.exit_code == 3 and usual.stdout.contains("there's no address 65541.")
 
-    saved = run_source(newest_source, "{options} --keep-newest")
+    saved = mcheck("run", newest_source, "{options} --keep-newest")
     expect saved.exit_code == 0 and saved.stdout.starts_with("50\n\n")
     expect saved.stdout.contains("word 16 is overwritten, and is clean again")
   })
@@ -252,7 +252,7 @@ test "a handler that leaves by a jump isn't blamed for the main program's instru
 
     """
   with_tool(() => {
-    expect run_source(source.bytes, "-d a@0 -d b@0")
+    expect mcheck("run", source, "-d a@0 -d b@0")
       == CommandResult { exit_code: 1, stdout: expected }
   })
 }
@@ -297,7 +297,7 @@ test "a check while the handler runs names the latest check that called it" with
 
     """
   with_tool(() => {
-    expect run_source(source.bytes, "-d a@0 -d b@5")
+    expect mcheck("run", source, "-d a@0 -d b@5")
       == CommandResult { exit_code: 1, stdout: expected }
   })
 }
@@ -305,7 +305,7 @@ test "a check while the handler runs names the latest check that called it" with
 test "a report on poison that spreads says how much it leaves out" with scenarios {
   with_tool(() => {
     source = "load r1, [50]\nagain: store r1, [r2+100]\nadd r2, 1\nload r1, [50]\njump again"
-    stdout = run_source(source.bytes, "-d 50@0 --max-cycles 41").stdout
+    stdout = mcheck("run", source, "-d 50@0 --max-cycles 41").stdout
     expect stdout.contains(" 10 more events\n")
     expect stdout.contains("word 50, word 100, word 101, word 102, word 103, word 104 and 6 more\n")
     expect stdout.contains("4 records, and the lost flag is SET.")
@@ -328,7 +328,7 @@ test "a long story still shows its machine check" with scenarios {
     retry
     """
   with_tool(() => {
-    stdout = run_source(source.bytes, "-d 50@0").stdout
+    stdout = mcheck("run", source, "-d 50@0").stdout
     expect stdout.contains("Damage 1 (50@0): handled.")
     expect stdout.contains("cycle 42  6: out r1           MACHINE CHECK: output needs r1")
   })
@@ -352,9 +352,9 @@ test "a trace shows every cycle, with the output in its place" with scenarios {
 
 test "a trace shows an instruction as it was fetched" with scenarios {
   with_tool(() => {
-    expect run_source("store r0, [0]\njump 0".bytes, "--trace").stdout.lines()[..3]
+    expect mcheck("run", "store r0, [0]\njump 0", "--trace").stdout.lines()[..3]
       == ["cycle 0     0: store r0, [0]", "cycle 1     1: jump 0", "cycle 2     0: word 0x00000000"]
-    expect run_source("jump end\nspace 65534\nend: set r0, 0".bytes, "--trace").stdout.lines()[2]
+    expect mcheck("run", "jump end\nspace 65534\nend: set r0, 0", "--trace").stdout.lines()[2]
       == "cycle 2     65536: (no such word)"
   })
 }
@@ -413,7 +413,7 @@ test "the report names each use of poison, and each mistake" with scenarios {
     ("retry", "The program crashed at address 0 after 1 cycle: there's no handler to return from."),
   )
   with_tool(() => {
-    expect run_source(source.bytes, "-d 50@0").stdout.lines()[..2] == ["", ending]
+    expect mcheck("run", source, "-d 50@0").stdout.lines()[..2] == ["", ending]
   })
 }
 
@@ -434,7 +434,7 @@ test "a handler can't print a damage's number" with scenarios {
     """
   with_tool(() => {
     others = " -d 60@0".repeat(each(0, 7))
-    expect run_source(source.bytes, "{others} -d 50@0".trim()).stdout.starts_with("1\n1\n1\n50\n\n")
+    expect mcheck("run", source, "{others} -d 50@0".trim()).stdout.starts_with("1\n1\n1\n50\n\n")
   })
 }
 
@@ -470,7 +470,7 @@ test "a handler that skips an addition is judged wrong" with scenarios {
 
     """
   with_tool(() => {
-    expect run_source(source.bytes, "-d fee@0 --compare") == CommandResult { stdout: expected }
+    expect mcheck("run", source, "-d fee@0 --compare") == CommandResult { stdout: expected }
   })
 }
 
@@ -514,7 +514,7 @@ test "a comparison gives a run a limit, so a handler that only retries is judged
 
     """
   with_tool(() => {
-    expect run_source(source.bytes, "-d a@0 --compare")
+    expect mcheck("run", source, "-d a@0 --compare")
       == CommandResult { exit_code: 4, stdout: expected }
   })
 }
@@ -529,8 +529,8 @@ test "a comparison adds its verdict to what run prints, and exits as run does" w
   )
   options = "{each("-d 99@0", "-d 99@0 --trace")}{damage}"
   with_tool(() => {
-    plain = run_source(recover_source, options)
-    expect run_source(recover_source, "{options} --compare")
+    plain = mcheck("run", recover_source, options)
+    expect mcheck("run", recover_source, "{options} --compare")
       == CommandResult { ..plain, stdout: "{plain.stdout}\nVerdict: {verdict}.\n" }
   })
 }
@@ -542,7 +542,7 @@ test "a missing value on either side is nothing" with scenarios {
   )
   with_tool(() => {
     source = "handler mend\nload r1, [50]\nout r1\nhalt\nmend: {handler}"
-    expect run_source(source.bytes, "-d 50@0 --compare").stdout
+    expect mcheck("run", source, "-d 50@0 --compare").stdout
       .ends_with("\n\nVerdict: wrong. {difference}\n")
   })
 }
@@ -559,11 +559,6 @@ test "nothing is judged unless the undamaged run halts" with scenarios {
     write_file("empty.bin", "")
     expect_refusal("{command} {arguments}", "the undamaged run didn't halt. The program {ending}.")
   })
-}
-
-fn survey_source(source: [u8], options: Str) -> CommandResult {
-  write_file("example.asm", source)
-  run_command("survey example.asm {options}")
 }
 
 test "a survey of sum.asm" with scenarios {
@@ -593,7 +588,7 @@ test "a survey of sum.asm" with scenarios {
 
     """
   with_tool(() => {
-    expect survey_source(sum_source, "") == CommandResult { stdout: expected }
+    expect mcheck("survey", sum_source) == CommandResult { stdout: expected }
   })
 }
 
@@ -618,7 +613,7 @@ test "a survey of recover.asm" with scenarios {
 
     """
   with_tool(() => {
-    expect survey_source(recover_source, "") == CommandResult { stdout: expected }
+    expect mcheck("survey", recover_source) == CommandResult { stdout: expected }
   })
 }
 
@@ -633,7 +628,7 @@ test "a survey of chosen words, while the handler mends another" with scenarios 
 
     """
   with_tool(() => {
-    expect survey_source(recover_source, "-d rate@0 -w spare --words mend+6..spare -w 3")
+    expect mcheck("survey", recover_source, "-d rate@0 -w spare --words mend+6..spare -w 3")
       == CommandResult { stdout: expected }
   })
 }
@@ -665,7 +660,7 @@ test "a survey names a word by the first of its labels, and sees what a program 
 
     """
   with_tool(() => {
-    expect survey_source(source.bytes, "") == CommandResult { stdout: expected }
+    expect mcheck("survey", source) == CommandResult { stdout: expected }
   })
 }
 
@@ -694,7 +689,7 @@ test "a survey of a long run" with scenarios {
 
     """
   with_tool(() => {
-    expect survey_source(source.bytes, "-w a..b") == CommandResult { stdout: expected }
+    expect mcheck("survey", source, "-w a..b") == CommandResult { stdout: expected }
   })
 }
 
@@ -732,7 +727,7 @@ test "a survey doesn't wait for the limit if a handler with a loop retries for e
 
     """
   with_tool(() => {
-    expect survey_source(source.bytes, "--max-cycles 1000000000000")
+    expect mcheck("survey", source, "--max-cycles 1000000000000")
       == CommandResult { stdout: expected }
   })
 }
@@ -766,14 +761,14 @@ test "a handler that mends the damage at its 5,000th try isn't hung" with scenar
 
     """
   with_tool(() => {
-    expect survey_source(source.bytes, "-w a --max-cycles 1000000000000")
+    expect mcheck("survey", source, "-w a --max-cycles 1000000000000")
       == CommandResult { stdout: expected }
   })
 }
 
 test "a word has no name beyond the program's end, or in a byte program" with scenarios {
   with_tool(() => {
-    expect survey_source("start: halt\nend:".bytes, "-w 65535 -w start..end").stdout.lines()[..3]
+    expect mcheck("survey", "start: halt\nend:", "-w 65535 -w start..end").stdout.lines()[..3]
       == ["word 0 (start): 0 fatal", "word 1: 0 unnoticed", "word 65535: 0 unnoticed"]
     expect run_command("assemble example.asm -o example.bin").exit_code == 0
     expect run_command("survey example.bin").stdout.starts_with("word 0: 0 fatal\n\n")
@@ -888,7 +883,7 @@ test "keeping the newest, a record's age isn't its damage's number" with scenari
 
     """
   with_tool(() => {
-    expect run_source(source.bytes, "--keep-newest -d f@0 -d e@0 -d d@0 -d c@0 -d b@0 -d a@0")
+    expect mcheck("run", source, "--keep-newest -d f@0 -d e@0 -d d@0 -d c@0 -d b@0 -d a@0")
       == CommandResult { stdout: expected }
   })
 }
@@ -949,7 +944,7 @@ test "keeping the newest, a check replaces the oldest record, which is called mi
 
     """
   with_tool(() => {
-    expect run_source(source.bytes, "-d a@0 -d b@0 -d c@0 -d d@0 -d e@0 --keep-newest")
+    expect mcheck("run", source, "-d a@0 -d b@0 -d c@0 -d d@0 -d e@0 --keep-newest")
       == CommandResult { exit_code: 1, stdout: expected }
   })
 }
@@ -1014,7 +1009,7 @@ test "keeping the newest, a record in a cleared slot is the newest" with scenari
 
     """
   with_tool(() => {
-    expect run_source(source.bytes, "--keep-newest -d a@0 -d b@0 -d c@0 -d d@0 -d e@0 -d f@0")
+    expect mcheck("run", source, "--keep-newest -d a@0 -d b@0 -d c@0 -d d@0 -d e@0 -d f@0")
       == CommandResult { stdout: expected }
   })
 }
@@ -1059,31 +1054,10 @@ test "keeping the newest, a damage pushes out its own record, and the trace show
 
     """
   with_tool(() => {
-    expect run_source(source.bytes, "--keep-newest --trace -d a@0")
+    expect mcheck("run", source, "--keep-newest --trace -d a@0")
       == CommandResult { stdout: expected }
   })
 }
-
-const mend_source = """
-  handler mend
-  load r1, [a]
-  load r2, [b]
-  load r3, [c]
-  load r4, [d]
-  load r5, [e]
-  out r5
-  halt
-  mend: place r8, 0
-  load r5, [spare]
-  store r5, [r8]
-  retry
-  a: word 10
-  b: word 20
-  c: word 30
-  d: word 40
-  e: word 50
-  spare: word 50
-  """
 
 test "keeping the newest lets a handler find the word to mend" with scenarios {
   expected = """
@@ -1130,8 +1104,9 @@ test "keeping the newest lets a handler find the word to mend" with scenarios {
 
     """
   with_tool(() => {
-    expect run_source(
-      mend_source.bytes,
+    expect mcheck(
+      "run",
+      newest_source,
       "--keep-newest --compare -d a@0 -d b@0 -d c@0 -d d@0 -d e@0",
     ) == CommandResult { stdout: expected }
   })
@@ -1154,9 +1129,9 @@ test "a survey keeps the newest in each of its runs, if it's asked to" with scen
     """
   options = "-d a@0 -d b@0 -d c@0 -d d@0 -w e..spare"
   with_tool(() => {
-    expect survey_source(mend_source.bytes, "--keep-newest {options}")
+    expect mcheck("survey", newest_source, "--keep-newest {options}")
       == CommandResult { stdout: newest }
-    expect survey_source(mend_source.bytes, options) == CommandResult { stdout: usual }
+    expect mcheck("survey", newest_source, options) == CommandResult { stdout: usual }
   })
 }
 
@@ -1253,7 +1228,7 @@ test "keeping the newest, a load's record is lost if the slots hold four checks"
 
     """
   with_tool(() => {
-    expect run_source(source.bytes, "--keep-newest -d a@0 -d b@0")
+    expect mcheck("run", source, "--keep-newest -d a@0 -d b@0")
       == CommandResult { stdout: expected }
   })
 }
@@ -1295,7 +1270,7 @@ test "a handler that skips a damaged instruction is traced, and judged wrong" wi
 
     """
   with_tool(() => {
-    expect run_source(source.bytes, "-d double@0 --trace --compare")
+    expect mcheck("run", source, "-d double@0 --trace --compare")
       == CommandResult { stdout: expected }
   })
 }
@@ -1348,7 +1323,7 @@ test "a long story is cut on both sides of its first check" with scenarios {
 
     """
   with_tool(() => {
-    expect run_source(source.bytes, "-d a@0") == CommandResult { stdout: expected }
+    expect mcheck("run", source, "-d a@0") == CommandResult { stdout: expected }
   })
 }
 
@@ -1373,8 +1348,7 @@ test "a survey whose base run hangs covers each cycle up to the limit" with scen
 
     """
   with_tool(() => {
-    expect survey_source(source.bytes, "-d a@0 --max-cycles 12")
-      == CommandResult { stdout: expected }
+    expect mcheck("survey", source, "-d a@0 --max-cycles 12") == CommandResult { stdout: expected }
   })
 }
 
