@@ -6,8 +6,9 @@ import ./isa { Instruction, Op }
 import ./machine { Setup }
 import ./model
 import ./report
-import ./session { Damage, Finish, Plan }
-import ./stories { Entry, Outcome, Stories, Story }
+import ./session { Damage, Plan }
+import ./stories { Entry, Outcome, Story }
+import ./test_runs { Observed, observe, run_model }
 
 const code_size = 24
 const data_size = 6
@@ -17,13 +18,6 @@ pub const max_cycles = 80
 const copies: List<Op> = [:load, :load, :load, :store, :store, :move, :set]
 
 pub data Trial { setup: Setup, damages: List<Damage> }
-
-data Observed {
-  output: List<Int>,
-  output_before_check: Size?,
-  finish: Finish,
-  stories: List<Story>,
-}
 
 // There are few registers and words, so that instructions and damages often meet.
 pub fn draw_trial(edit rng: random.Rng, ops: [Op]) -> Trial {
@@ -88,20 +82,6 @@ fn draw_crowded_line(edit rng: random.Rng) -> Text {
   }
 }
 
-fn observe(setup: Setup, damages: [Damage]) -> Observed {
-  var stories = Stories.new(damages), output = List<Int>(), output_before_check: Size? = none
-  finish = session.run(setup, Plan { damages, max_cycles }, happening => {
-    stories.observe(happening)
-    :ran(step) = happening else return
-    if step.event is :printed(value) { output.push(value) }
-    if step.event is :checked(_, _) and output_before_check is none {
-      output_before_check = output.size
-    }
-  })
-
-  Observed { output, output_before_check, stories: stories.finish(finish.machine.words), finish }
-}
-
 table ending_name(ending: session.Ending) -> Str {
   :halted              => "halted"
   :machine_check(_, _) => "machine check"
@@ -109,14 +89,9 @@ table ending_name(ending: session.Ending) -> Str {
   :out_of_cycles       => "running"
 }
 
-pub fn run_model(trial: Trial) -> model.Model {
-  hits = trial.damages.map(damage => (Int(damage.address), Int(damage.cycle)))
-  model.run(trial.setup.program, hits, max_cycles, trial.setup.policy is :keep_newest)
-}
-
 fn expect_same_as_model(trial: Trial) -> Observed {
-  real = observe(trial.setup, trial.damages)
-  plain = run_model(trial)
+  real = observe(trial.setup, trial.damages, max_cycles)
+  plain = run_model(trial.setup, trial.damages, max_cycles)
   machine = real.finish.machine
   expect real.output == plain.output
   expect ending_name(real.finish.ending) == plain.ending
@@ -141,7 +116,7 @@ fn expect_same_as_model(trial: Trial) -> Observed {
     expect_same_diary(story, plain.diaries.get(damage) else [])
   }
 
-  expect_same_blame(report.text(real.finish, trial.damages.map(_ => ""), real.stories), plain)
+  expect_same_blame(real.report_text(), plain)
   real
 }
 
@@ -242,7 +217,7 @@ test "fixed random runs that keep the newest agree with the model, and overflow 
   for _ in 0..300 {
     trial = draw_crowded_trial(edit rng, :keep_newest)
     real = expect_same_as_model(trial)
-    report_text.add(report.text(real.finish, trial.damages.map(_ => ""), real.stories))
+    report_text.add(real.report_text())
   }
 
   for way in [
@@ -260,8 +235,8 @@ test "until a machine check, damage makes no difference" (seed: u64) {
   var rng = random.new(seed)
   ops = Op.all.filter(op => op is not :severity | :cause | :site | :place | :lost)
   trial = draw_trial(edit rng, ops)
-  healthy = observe(trial.setup, [])
-  damaged = observe(trial.setup, trial.damages)
+  healthy = observe(trial.setup, [], max_cycles)
+  damaged = observe(trial.setup, trial.damages, max_cycles)
   expect healthy.output_before_check is none
   if damaged.output_before_check is some(size) {
     expect damaged.output[..size] == healthy.output.first_items(size)
@@ -273,9 +248,9 @@ test "until a machine check, damage makes no difference" (seed: u64) {
 test "a run is the same without the damage that was overwritten unread" (seed: u64) {
   var rng = random.new(seed)
   trial = draw_trial(edit rng, Op.all)
-  healthy = observe(trial.setup, [])
+  healthy = observe(trial.setup, [], max_cycles)
   for damage in trial.damages {
-    damaged = observe(trial.setup, [damage])
+    damaged = observe(trial.setup, [damage], max_cycles)
     if damaged.stories[0].outcome() == :overwritten {
       expect_same_run(damaged, healthy)
       expect damaged.finish.machine == healthy.finish.machine
@@ -288,7 +263,7 @@ test "a run is the same without the damage that was overwritten unread" (seed: u
 // was added.
 fn expect_unread_damage_is_harmless(edit rng: random.Rng) -> (Observed, Size) {
   trial = draw_trial(edit rng, Op.all)
-  plain = run_model(trial)
+  plain = run_model(trial.setup, trial.damages, max_cycles)
   var unread = List<Damage>()
   for address in 0..trial.setup.program.size {
     for cycle in 0..plain.cycles {
@@ -299,8 +274,8 @@ fn expect_unread_damage_is_harmless(edit rng: random.Rng) -> (Observed, Size) {
   }
 
   rng.shuffle(edit unread)
-  spared = observe(trial.setup, trial.damages)
-  damaged = observe(trial.setup, trial.damages + unread)
+  spared = observe(trial.setup, trial.damages, max_cycles)
+  damaged = observe(trial.setup, trial.damages + unread, max_cycles)
   expect_same_run(damaged, spared)
   expect damaged.finish.machine == spared.finish.machine
   expect damaged.stories[trial.damages.size..].all(

@@ -1,24 +1,18 @@
 import ./assembler
 import ./machine { Setup }
 import ./model
-import ./session { Damage, Plan }
-import ./stories { Stories }
+import ./session { Damage }
+import ./test_runs { observe, run_model }
 
 const max_cycles = 100
 
 // Returns the report's lines about the first damage, and the model's run.
 fn tell_first_story(source: Str) -> (List<Text>, model.Model) {
-  program = assembler.assemble(source).program
+  setup = Setup { program: assembler.assemble(source).program }
   damages: List<Damage> = [Damage { address: 200, cycle: 0 }, Damage { address: 201, cycle: 0 }]
-  var stories = Stories.new(damages)
-  finish = session.run(
-    Setup { program },
-    Plan { damages, max_cycles },
-    happening => stories.observe(happening),
-  )
-  report = text(finish, ["first", "second"], stories.finish(finish.machine.words))
+  report = observe(setup, damages, max_cycles).report_text()
   story = report.split_text("\n\n").get(1) else panic("a story follows the ending")
-  (story.lines().map(line => "{line}"), model.run(program, [(200, 0), (201, 0)], max_cycles))
+  (story.lines().map(line => "{line}"), run_model(setup, damages, max_cycles))
 }
 
 // Returns the cycle of the event that the outcome rests on, and what the report has to say of it.

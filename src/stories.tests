@@ -1,19 +1,12 @@
 import ./assembler
 import ./machine { Setup }
-import ./session { Plan }
 import ./storage { register }
+import ./test_runs { observe }
 
 // Each hit is an address and a cycle.
 fn stories_of(source: Str, hits: [(u16, Int)]) -> List<Story> {
-  plan = Plan {
-    damages: hits.map(((address, cycle)) => Damage { address, cycle }),
-    max_cycles: 100,
-  }
-
-  var stories = Stories.new(plan.damages)
-  setup = Setup { program: assembler.assemble(source).program }
-  finish = session.run(setup, plan, happening => stories.observe(happening))
-  stories.finish(finish.machine.words)
+  damages = hits.map(((address, cycle)) => Damage { address, cycle })
+  observe(Setup { program: assembler.assemble(source).program }, damages, 100).stories
 }
 
 fn outcomes_of(source: Str, hits: [(u16, Int)]) -> List<Outcome> {

@@ -1,15 +1,13 @@
 import random
 import ./assembler
 import ./machine { Setup }
-import ./model
 import ./random_runs
+import ./test_runs { run_model }
 import ./verdicts
 
 // Checks a survey against a whole run for every word and cycle, and returns the verdicts in it.
 fn expect_same_as_single_runs(standard: Standard, damages: [Damage]) -> Set<Verdict> {
-  hits = damages.map(damage => (Int(damage.address), Int(damage.cycle)))
-  base =
-    model.run(standard.setup.program, hits, standard.limit, standard.setup.policy is :keep_newest)
+  base = run_model(standard.setup, damages, standard.limit)
   words = default_words(standard, damages)
   expect words.map(word => Int(word))
     == Set.of(List.filled_by(standard.setup.program.size, at => at) + base.copied_words)

@@ -2,8 +2,8 @@ import random
 import ./assembler
 import ./bank { Policy }
 import ./isa { Instruction, Op }
-import ./model
 import ./random_runs
+import ./test_runs { run_model }
 
 fn standard_of(source: Str, max_cycles: Cycle? = none) -> Standard {
   Standard.new(Setup { program: assembler.assemble(source).program }, max_cycles)
@@ -184,12 +184,10 @@ pub fn draw_case(edit rng: random.Rng) -> (Standard, List<Damage>) {
   }
 }
 
-// The ticket's table of verdicts, on two of the model's runs.
+// The README's table of verdicts, on two of the model's runs.
 pub fn model_verdict(standard: Standard, damages: [Damage]) -> Verdict {
-  undamaged = model.run(standard.setup.program, [], standard.limit)
-  hits = damages.map(damage => (Int(damage.address), Int(damage.cycle)))
-  damaged =
-    model.run(standard.setup.program, hits, standard.limit, standard.setup.policy is :keep_newest)
+  undamaged = run_model(Setup { program: standard.setup.program }, [], standard.limit)
+  damaged = run_model(standard.setup, damages, standard.limit)
   had_check = damaged.history.any((_, history) => history.has("handled"))
   match damaged.ending {
     "machine check" => :fatal

@@ -5,6 +5,7 @@ import ../image
 import ../isa { Op }
 import ../main { mcheck, with_tool }
 import ../random_runs
+import ../test_runs { run_model }
 
 test "each other ending has its own exit code" with scenarios {
   with_tool(() => {
@@ -36,7 +37,7 @@ test "the command prints the model's output and outcomes, with or without a trac
     var rng = random.new(3)
     for _ in 0..150 {
       trial = random_runs.draw_trial(edit rng, Op.all)
-      plain = random_runs.run_model(trial)
+      plain = run_model(trial.setup, trial.damages, random_runs.max_cycles)
       names = trial.damages.map(damage => "{damage.address}@{damage.cycle}")
       write_file("trial.bin", image.encode(trial.setup.program))
       options = names.map(name => " -d {name}").join("")
