@@ -17,10 +17,11 @@ pub const max_cycles = 80
 // These are drawn more often, so that poison gets around and the error registers fill up.
 const copies: List<Op> = [:load, :load, :load, :store, :store, :move, :set]
 
-pub data Trial { setup: Setup, damages: List<Damage> }
+// A program and its damages, usually drawn at random.
+pub data Sample { setup: Setup, damages: List<Damage> }
 
 // There are few registers and words, so that instructions and damages often meet.
-pub fn draw_trial(edit rng: random.Rng, ops: [Op]) -> Trial {
+pub fn draw_sample(edit rng: random.Rng, ops: [Op]) -> Sample {
   var program = List<u32>()
   if rng.below(4) > 0 {
     program.push(Instruction { op: :handler, number: code_size - 4 }.encode())
@@ -42,7 +43,7 @@ pub fn draw_trial(edit rng: random.Rng, ops: [Op]) -> Trial {
     Damage { address: u16(address), cycle: rng.below(12) }
   })
 
-  Trial { setup: Setup { program }, damages }
+  Sample { setup: Setup { program }, damages }
 }
 
 fn draw_instruction(edit rng: random.Rng, ops: [Op]) -> Instruction {
@@ -59,7 +60,7 @@ fn draw_instruction(edit rng: random.Rng, ops: [Op]) -> Instruction {
 
 // Most of its data is damaged, so the slots overflow. It prints some of what they hold, and halts
 // if it's undamaged.
-pub fn draw_crowded_trial(edit rng: random.Rng, policy: Policy) -> Trial {
+pub fn draw_crowded_sample(edit rng: random.Rng, policy: Policy) -> Sample {
   var source = "handler on\n"
   for _ in 0..24 { source.add(draw_crowded_line(edit rng)) }
   tidying = if rng.below(3) == 0 { "clear {rng.below(4)}" } else { "" }
@@ -69,7 +70,7 @@ pub fn draw_crowded_trial(edit rng: random.Rng, policy: Policy) -> Trial {
     Damage { address: u16(program.size - 1 - rng.below(data_size)), cycle: rng.below(4) }
   })
 
-  Trial { setup: Setup { program, policy }, damages }
+  Sample { setup: Setup { program, policy }, damages }
 }
 
 fn draw_crowded_line(edit rng: random.Rng) -> Text {
@@ -89,9 +90,9 @@ table ending_name(ending: session.Ending) -> Str {
   :out_of_cycles       => "running"
 }
 
-fn expect_same_as_model(trial: Trial) -> Observed {
-  real = observe(trial.setup, trial.damages, max_cycles)
-  plain = run_model(trial.setup, trial.damages, max_cycles)
+fn expect_same_as_model(sample: Sample) -> Observed {
+  real = observe(sample.setup, sample.damages, max_cycles)
+  plain = run_model(sample.setup, sample.damages, max_cycles)
   machine = real.finish.machine
   expect real.output == plain.output
   expect ending_name(real.finish.ending) == plain.ending
@@ -149,7 +150,7 @@ test "a fatal check's reason is the model's, however the handler was called and 
     """
   damages: List<Damage> = [Damage { address: 200, cycle: 0 }, Damage { address: 201, cycle: 0 }]
   program = assembler.assemble(source).program
-  _ = expect_same_as_model(Trial { setup: Setup { program, policy: each(Policy.all) }, damages })
+  _ = expect_same_as_model(Sample { setup: Setup { program, policy: each(Policy.all) }, damages })
 }
 
 // A story has the first 8 events and the last 4, and counts the rest.
@@ -175,13 +176,13 @@ fn diary_line(entry: Entry) -> Text {
 
 test "a run agrees with the model" (seed: u64) {
   var rng = random.new(seed)
-  _ = expect_same_as_model(draw_trial(edit rng, Op.all))
+  _ = expect_same_as_model(draw_sample(edit rng, Op.all))
 }
 
 test "fixed random runs agree with the model, and reach every outcome, ending and a loss" {
   var rng = random.new(1), outcomes = Set<Outcome>(), endings = Set<Text>(), losses = 0
   for _ in 0..1000 {
-    real = expect_same_as_model(draw_trial(edit rng, Op.all))
+    real = expect_same_as_model(draw_sample(edit rng, Op.all))
     outcomes.extend(real.stories.map(story => story.outcome()))
     endings.add(ending_name(real.finish.ending))
     losses += Int(real.finish.machine.errors.has_lost)
@@ -192,22 +193,22 @@ test "fixed random runs agree with the model, and reach every outcome, ending an
 
 test "a run that overflows the slots agrees with the model" (seed: u64, policy: Policy) {
   var rng = random.new(seed)
-  _ = expect_same_as_model(draw_crowded_trial(edit rng, policy))
+  _ = expect_same_as_model(draw_crowded_sample(edit rng, policy))
 }
 
 // The trace's lines, up to the first record that finds the slots full.
-fn trace_until_full(trial: Trial) -> List<Text> {
+fn trace_until_full(sample: Sample) -> List<Text> {
   var lines = List<Text>()
-  plan = Plan { damages: trial.damages, max_cycles, stride: 1 }
-  _ = session.run(trial.setup, plan, happening => lines.push(report.trace_line(happening)))
+  plan = Plan { damages: sample.damages, max_cycles, stride: 1 }
+  _ = session.run(sample.setup, plan, happening => lines.push(report.trace_line(happening)))
   full = lines.find_where(line => line.contains("replacing") or line.contains("lost:"))
   lines.first_items(full else lines.size)
 }
 
 test "keeping the newest changes nothing until a record finds the slots full" (seed: u64) {
   var rng = random.new(seed)
-  for usual in [draw_trial(edit rng, Op.all), draw_crowded_trial(edit rng, :keep_gravest)] {
-    newest = Trial { ..usual, setup: Setup { ..usual.setup, policy: :keep_newest } }
+  for usual in [draw_sample(edit rng, Op.all), draw_crowded_sample(edit rng, :keep_gravest)] {
+    newest = Sample { ..usual, setup: Setup { ..usual.setup, policy: :keep_newest } }
     expect trace_until_full(newest) == trace_until_full(usual)
   }
 }
@@ -215,8 +216,8 @@ test "keeping the newest changes nothing until a record finds the slots full" (s
 test "fixed random runs that keep the newest agree with the model, and overflow in every way" {
   var rng = random.new(7), report_text = ""
   for _ in 0..300 {
-    trial = draw_crowded_trial(edit rng, :keep_newest)
-    real = expect_same_as_model(trial)
+    sample = draw_crowded_sample(edit rng, :keep_newest)
+    real = expect_same_as_model(sample)
     report_text.add(real.report_text())
   }
 
@@ -234,9 +235,9 @@ test "fixed random runs that keep the newest agree with the model, and overflow 
 test "until a machine check, damage makes no difference" (seed: u64) {
   var rng = random.new(seed)
   ops = Op.all.filter(op => op is not :severity | :cause | :site | :place | :lost)
-  trial = draw_trial(edit rng, ops)
-  healthy = observe(trial.setup, [], max_cycles)
-  damaged = observe(trial.setup, trial.damages, max_cycles)
+  sample = draw_sample(edit rng, ops)
+  healthy = observe(sample.setup, [], max_cycles)
+  damaged = observe(sample.setup, sample.damages, max_cycles)
   expect healthy.output_before_check is none
   if damaged.output_before_check is some(size) {
     expect damaged.output[..size] == healthy.output.first_items(size)
@@ -247,10 +248,10 @@ test "until a machine check, damage makes no difference" (seed: u64) {
 
 test "a run is the same without the damage that was overwritten unread" (seed: u64) {
   var rng = random.new(seed)
-  trial = draw_trial(edit rng, Op.all)
-  healthy = observe(trial.setup, [], max_cycles)
-  for damage in trial.damages {
-    damaged = observe(trial.setup, [damage], max_cycles)
+  sample = draw_sample(edit rng, Op.all)
+  healthy = observe(sample.setup, [], max_cycles)
+  for damage in sample.damages {
+    damaged = observe(sample.setup, [damage], max_cycles)
     if damaged.stories[0].outcome() == :overwritten {
       expect_same_run(damaged, healthy)
       expect damaged.finish.machine == healthy.finish.machine
@@ -259,13 +260,13 @@ test "a run is the same without the damage that was overwritten unread" (seed: u
 }
 
 // Adds damage to about half of the words and cycles at which the model says that it will be
-// overwritten unread, on top of the trial's own damage. Returns the run without it, and how much
+// overwritten unread, on top of the sample's own damage. Returns the run without it, and how much
 // was added.
 fn expect_unread_damage_is_harmless(edit rng: random.Rng) -> (Observed, Size) {
-  trial = draw_trial(edit rng, Op.all)
-  plain = run_model(trial.setup, trial.damages, max_cycles)
+  sample = draw_sample(edit rng, Op.all)
+  plain = run_model(sample.setup, sample.damages, max_cycles)
   var unread = List<Damage>()
-  for address in 0..trial.setup.program.size {
+  for address in 0..sample.setup.program.size {
     for cycle in 0..plain.cycles {
       if plain.overwrites_unread(address, cycle) and rng.below(2) == 0 {
         unread.push(Damage { address: u16(address), cycle })
@@ -274,11 +275,11 @@ fn expect_unread_damage_is_harmless(edit rng: random.Rng) -> (Observed, Size) {
   }
 
   rng.shuffle(edit unread)
-  spared = observe(trial.setup, trial.damages, max_cycles)
-  damaged = observe(trial.setup, trial.damages + unread, max_cycles)
+  spared = observe(sample.setup, sample.damages, max_cycles)
+  damaged = observe(sample.setup, sample.damages + unread, max_cycles)
   expect_same_run(damaged, spared)
   expect damaged.finish.machine == spared.finish.machine
-  expect damaged.stories[trial.damages.size..].all(
+  expect damaged.stories[sample.damages.size..].all(
     story => story.outcome() is :overwritten | :covered
   )
   (spared, unread.size)

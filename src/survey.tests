@@ -60,8 +60,8 @@ test "a survey that keeps the newest records gives the verdicts of single runs" 
   set_time_limit(120s)
   var rng = random.new(8)
   for _ in 0..10 {
-    trial = random_runs.draw_crowded_trial(edit rng, :keep_newest)
-    _ = expect_same_as_single_runs(Standard.new(trial.setup, 60), trial.damages)
+    sample = random_runs.draw_crowded_sample(edit rng, :keep_newest)
+    _ = expect_same_as_single_runs(Standard.new(sample.setup, 60), sample.damages)
   }
 }
 

@@ -171,16 +171,16 @@ test "a loop isn't endless if only a word of memory changes" {
 // it.
 pub fn draw_case(edit rng: random.Rng) -> (Standard, List<Damage>) {
   loop {
-    trial = random_runs.draw_trial(edit rng, Op.all)
-    var program = copy trial.setup.program
+    sample = random_runs.draw_sample(edit rng, Op.all)
+    var program = copy sample.setup.program
     end = 4 + rng.below(15)
     program[end - 1] = Instruction { op: :out, a: u8(rng.below(4)) }.encode()
     program[end] = Instruction { op: :halt }.encode()
-    standard = Standard.new(Setup { ..trial.setup, program }, 20 + rng.below(40)) catch _ {
+    standard = Standard.new(Setup { ..sample.setup, program }, 20 + rng.below(40)) catch _ {
       continue
     }
 
-    return (standard, trial.damages)
+    return (standard, sample.damages)
   }
 }
 
@@ -218,7 +218,7 @@ test "fixed random runs get the model's verdicts, and reach all six" {
 
 test "a verdict is the model's when the newest records are kept" (seed: u64) {
   var rng = random.new(seed)
-  trial = random_runs.draw_crowded_trial(edit rng, :keep_newest)
-  standard = Standard.new(trial.setup, none)
-  expect standard.judge(trial.damages).verdict == model_verdict(standard, trial.damages)
+  sample = random_runs.draw_crowded_sample(edit rng, :keep_newest)
+  standard = Standard.new(sample.setup, none)
+  expect standard.judge(sample.damages).verdict == model_verdict(standard, sample.damages)
 }

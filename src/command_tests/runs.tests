@@ -36,12 +36,12 @@ test "the command prints the model's output and outcomes, with or without a trac
   with_tool(() => {
     var rng = random.new(3)
     for _ in 0..150 {
-      trial = random_runs.draw_trial(edit rng, Op.all)
-      plain = run_model(trial.setup, trial.damages, random_runs.max_cycles)
-      names = trial.damages.map(damage => "{damage.address}@{damage.cycle}")
-      write_file("trial.bin", image.encode(trial.setup.program))
+      sample = random_runs.draw_sample(edit rng, Op.all)
+      plain = run_model(sample.setup, sample.damages, random_runs.max_cycles)
+      names = sample.damages.map(damage => "{damage.address}@{damage.cycle}")
+      write_file("sample.bin", image.encode(sample.setup.program))
       options = names.map(name => " -d {name}").join("")
-      command = "run trial.bin --max-cycles {random_runs.max_cycles}{options}"
+      command = "run sample.bin --max-cycles {random_runs.max_cycles}{options}"
       result = run_command(command)
       expect ["halted", "machine check", "", "crashed", "running"][result.exit_code] == plain.ending
       expect result.stdout.starts_with(plain.output.map(value => "{value}\n").join("") + "\n")

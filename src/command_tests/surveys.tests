@@ -135,16 +135,16 @@ test "a survey prints the verdicts that run --compare prints" with scenarios {
     var rng = random.new(6)
     for _ in 0..30 {
       (standard, damages) = verdicts.draw_case(edit rng)
-      write_file("trial.bin", image.encode(standard.setup.program))
+      write_file("sample.bin", image.encode(standard.setup.program))
       limit = if rng.below(2) == 0 { " --max-cycles {standard.limit}" } else { "" }
       options = damages.map(damage => " -d {damage.address}@{damage.cycle}").join("") + limit
-      lines = run_command("survey trial.bin{options}").stdout.lines()
+      lines = run_command("survey sample.bin{options}").stdout.lines()
       for _ in 0..10 {
         word = rng.below(standard.setup.program.size)
         expect lines[word].starts_with("word {word}: ")
         surveyed = verdicts_in(lines[word])
         cycle = rng.below(surveyed.size)
-        expect run_command("run trial.bin{options} -d {word}@{cycle} --compare").stdout
+        expect run_command("run sample.bin{options} -d {word}@{cycle} --compare").stdout
           .contains("\n\nVerdict: {surveyed[cycle]}.")
       }
     }
