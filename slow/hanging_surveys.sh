@@ -5,11 +5,11 @@
 #   stet build -o mcheck && PROGRAM=$PWD/mcheck slow/hanging_surveys.sh
 set -eu
 
-script=$(cd "$(dirname "$0")/../test" && pwd)/large_surveys.sh
+. "$(dirname "$0")/../test/survey_helpers.sh"
+
 folder=$(mktemp -d)
 trap 'rm -r "$folder"' EXIT
 cd "$folder"
-. "$script"
 
 write_sum 'handler caught' skip
 expect_total '3028042 unnoticed, 11 recovered, 3024998 wrong, 1 fatal, 6005 crashed, 18003 hung' sum.asm

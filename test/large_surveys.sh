@@ -2,32 +2,7 @@
 # Runs the built program, $PROGRAM, on large surveys. It starts in an empty folder.
 set -eu
 
-# The ticket allows ten seconds.
-expect_total() {
-  wanted="Total: $1"
-  shift
-  timeout 10 "$PROGRAM" survey "$@" > out || { echo "survey $*: exit code $?"; exit 1; }
-  [ "$(tail -n 1 out)" = "$wanted" ] || { echo "survey $*: $(tail -n 1 out)"; exit 1; }
-}
-
-# Sums a table of 1,000 words in 6,005 cycles, with the given first instruction and handler.
-write_sum() {
-  cat > sum.asm <<END
-        $1
-        set r1, 0
-        set r2, 0
-again:  load r3, [table+r2]
-        add r1, r3
-        add r2, 1
-        move r3, r2
-        less r3, 1000
-        jnz r3, again
-        out r1
-        halt
-caught: $2
-table:  word $(awk 'BEGIN { for (i = 1; i < 1000; i++) printf "5, "; print 5 }')
-END
-}
+. "$(dirname "$0")/survey_helpers.sh"
 
 write_sum 'set r0, 0' halt
 expect_total '3028042 unnoticed, 0 recovered, 0 wrong, 3049018 fatal, 0 crashed, 0 hung' sum.asm
