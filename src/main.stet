@@ -119,26 +119,20 @@ fn run(file: cli.File, options: RunOptions) -> Ending {
   plan = Plan {
     damages,
     max_cycles: standard?.limit else options.max_cycles,
-    stride: if options.trace { 1 } else { cycles_per_flush },
+    is_traced: options.trace,
   }
 
   var stories = Stories.new(plan.damages), flushed_at: Cycle = 0
-  finish = session.run(
-    setup,
-    plan,
-    happening => {
-      stories.observe(happening)
-      if options.trace { Console.print(report.trace_line(happening)) }
-      :ran(step) = happening else return
-      if step.event is :printed(value) { Console.print("{value}") }
-    },
-    cycle => {
-      if cycle - flushed_at >= cycles_per_flush {
-        flush()
-        flushed_at = cycle
-      }
-    },
-  )
+  finish = session.run(setup, plan, happening => {
+    stories.observe(happening)
+    if options.trace { Console.print(report.trace_line(happening)) }
+    :ran(step) = happening else return
+    if step.event is :printed(value) { Console.print("{value}") }
+    if step.cycle - flushed_at >= cycles_per_flush {
+      flush()
+      flushed_at = step.cycle
+    }
+  })
 
   text = report.text(finish, options.damage, stories.finish(finish.machine.words))
   print("\n{text.trim_end()}\n")

@@ -199,7 +199,7 @@ test "a run that overflows the slots agrees with the model" (seed: u64, policy: 
 // The trace's lines, up to the first record that finds the slots full.
 fn trace_until_full(sample: Sample) -> List<Text> {
   var lines = List<Text>()
-  plan = Plan { damages: sample.damages, max_cycles, stride: 1 }
+  plan = Plan { damages: sample.damages, max_cycles, is_traced: true }
   _ = session.run(sample.setup, plan, happening => lines.push(report.trace_line(happening)))
   full = lines.find_where(line => line.contains("replacing") or line.contains("lost:"))
   lines.first_items(full else lines.size)

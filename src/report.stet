@@ -31,7 +31,7 @@ pub fn text(finish: Finish, names: [Text], damages: [Story]) -> Text {
 
 pub fn trace_line(happening: Happening) -> Text {
   (cycle, instruction) = match happening {
-    :damaged(_, damage, _) => (damage.cycle, "")
+    :damaged(landing) => (landing.damage.cycle, "")
     :ran(step) => (step.cycle, instruction_text(step))
   }
 

@@ -13,32 +13,33 @@ pub type Cycle = Int where it >= 0
 
 pub type Stride = Int where it >= 1
 
+// An observer is shown at least one cycle in this many, so that it gets a turn in a quiet loop.
+const max_unseen_cycles = 1 << 16
+
 pub data Damage { address: Address, cycle: Cycle }
 
 pub data Plan {
   damages: List<Damage> = [],  // Each one's tag is its position here.
   max_cycles: Cycle? = none,
-
-  // The observer is shown every cycle that isn't quiet, and at least one in each stride.
-  stride: Stride = Int.max_value(),
+  is_traced: Bool = false,  // whether the observer is shown each quiet cycle, as well as the others
 }
 
 pub data Step { cycle: Cycle, pc: Counter, fetched: Word?, event: Event }
 
-pub type Happening = damaged(Tag, Damage, erased: Tag?) | ran(Step)
+pub data Landing {
+  tag: Tag,
+  damage: Damage,
+  erased: Tag?,  // the poison that was there before
+}
+
+pub type Happening = damaged(Landing) | ran(Step)
 
 pub type Ending = halted | machine_check(Cause, Tag) | crashed(Mistake) | out_of_cycles
 
 pub data Finish { ending: Ending, cycles: Cycle, machine: Machine }
 
-// `check_in` is given the cycle of each step that the observer has seen. It may fail, which is the
-// only way to abandon a run.
-pub fn run<E>(
-  setup: Setup,
-  plan: Plan,
-  observe: fn(Happening),
-  check_in: fn(Cycle) fails E = carry_on,
-) -> Finish fails E {
+// `observe` may fail, which is the only way to abandon a run.
+pub fn run<E>(setup: Setup, plan: Plan, observe: fn(Happening) fails E) -> Finish fails E {
   // It leaves the machine as the plain run does.
   claim if succeeds {
     result.machine == plain_run.after(setup, plan.damages, result.cycles)
@@ -60,17 +61,23 @@ pub fn run<E>(
     result.cycles == (plan.max_cycles else Int.max_value())
   }
 
-  var ongoing = Run.start(setup, plan, observe)
+  stride = if plan.is_traced { 1 } else { max_unseen_cycles }
+
+  // A Run can't be left with only some of a cycle's damage landed, so the observer, which may fail,
+  // is told of the landings afterward.
+  var landings = List<Landing>()
+  var ongoing = Run.start(setup, plan, landing => landings.push(landing))
   loop {
+    for landing in landings { observe(:damaged(landing)) }
+    landings.clear()
     if ongoing.ending is some(ending) {
       return Finish { ending, cycles: ongoing.cycle, machine: ongoing.machine }
     }
 
-    check_in(ongoing.advance(plan.stride, observe).cycle)
+    step = ongoing.advance(stride, landing => landings.push(landing))
+    observe(:ran(step))
   }
 }
-
-pub fn carry_on(_cycle: Cycle) {}
 
 // A run that its caller moves along. Until it ends, the damage of `cycle` has landed, and that
 // cycle's instruction is next. A copy can be given more damage, and go its own way.
@@ -107,13 +114,13 @@ pub spec fn Run.is_of(self, setup: Setup, damages: [Damage], limit: Int) -> Bool
   @setup == setup and @damages() == damages and @limit == limit
 }
 
-pub fn Run.start(setup: Setup, plan: Plan, observe: fn(Happening)) -> Run {
+pub fn Run.start(setup: Setup, plan: Plan, on_landing: fn(Landing)) -> Run {
   claim result.is_of(setup, plan.damages, plan.max_cycles else Int.max_value())
   claim result.cycle == 0
 
   var machine = Machine.new(setup), schedule = Schedule.new(plan.damages)
   limit = plan.max_cycles else Int.max_value()
-  pause = if limit == 0 { 0 } else { schedule.land(edit machine, 0, limit, observe) }
+  pause = if limit == 0 { 0 } else { schedule.land(edit machine, 0, limit, on_landing) }
   ending: Ending? = if limit == 0 { :out_of_cycles } else { none }
   Run { machine, limit, pause, ending, schedule, setup: proof_only(setup) }
 }
@@ -123,7 +130,7 @@ pub fn Run.start(setup: Setup, plan: Plan, observe: fn(Happening)) -> Run {
 pub inline fn Run.advance(
   edit self,
   stride: Stride,
-  observe: fn(Happening),
+  on_landing: fn(Landing),
   stops_at: fn(Machine) -> Bool = no_machine,
 ) -> Step {
   require @ending is none
@@ -143,13 +150,12 @@ pub inline fn Run.advance(
     proof_only(@schedule.damages),
   )
   @cycle = step.cycle + 1
-  observe(:ran(step))
   if ending_of(step.event) is some(ending) {
     @ending = ending
   } else if @cycle == @limit {
     @ending = :out_of_cycles
   } else if @cycle == @pause {
-    @pause = @schedule.land(edit @machine, @cycle, @limit, observe)
+    @pause = @schedule.land(edit @machine, @cycle, @limit, on_landing)
   } else {
     proof plain_run.nothing_lands(@machine, @schedule.damages, @cycle, 0, @schedule.damages.size)
   }
@@ -206,7 +212,7 @@ fn Schedule.land(
   edit machine: Machine,
   cycle: Cycle,
   limit: Cycle,
-  observe: fn(Happening),
+  on_landing: fn(Landing),
 ) -> Cycle {
   proved require @has_landed_before(cycle) and cycle < limit
   claim @damages == old @damages and @has_landed_before(cycle + 1)
@@ -235,7 +241,7 @@ fn Schedule.land(
     proof plain_run.nothing_lands(old machine, @damages, cycle, passed, index)
     spec passed = index + 1
     tag = Tag(u32(index))
-    observe(:damaged(tag, damage, machine.damage(damage.address, tag)))
+    on_landing(Landing { tag, damage, erased: machine.damage(damage.address, tag) })
     @landed += 1
   }
 

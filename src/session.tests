@@ -31,15 +31,48 @@ test "a limit allows exactly that many cycles" {
   expect ending_with(Plan { max_cycles: 4 }) == (:halted, 4)
 }
 
-test "quiet cycles are shown only as often as they're asked for" {
+fn cycles_shown(setup: Setup, plan: Plan) -> List<Int> {
+  var cycles = List<Int>()
+  _ = run(setup, plan, happening => if happening is :ran(step) { cycles.push(step.cycle) })
+  cycles
+}
+
+test "quiet cycles are all shown in a trace, and otherwise only now and then" {
+  expect cycles_shown(assembled(), Plan { is_traced: true }) == [0, 1, 2, 3]
+  expect cycles_shown(assembled(), Plan {}) == [2, 3]
+
+  spinning = Setup { program: assembler.assemble("jump 0").program }
+  expect cycles_shown(spinning, Plan { max_cycles: 140_000 }) == [65_535, 131_071, 139_999]
+}
+
+test "a run advances by its stride, or to the next cycle that isn't quiet" {
   (stride, expected): (Stride, List<Int>) =
     each((Int.max_value(), [2, 3]), (2, [1, 2, 3]), (1, [0, 1, 2, 3]))
-  var cycles = List<Int>()
-  _ = run(assembled(), Plan { stride }, happening => {
-    if happening is :ran(step) { cycles.push(step.cycle) }
-  })
+  var ongoing = Run.start(assembled(), Plan {}, _ => {}), cycles = List<Int>()
+  while ongoing.ending is none {
+    cycles.push(ongoing.advance(stride, _ => {}).cycle)
+  }
 
   expect cycles == expected
+}
+
+type Enough {}
+
+test "an observer sees each landing between its two cycles, and abandons the run if it fails" {
+  plan = Plan { damages: [hit(2), hit(0), hit(2)], is_traced: true }
+  all_seen = ["damage 1", "cycle 0", "cycle 1", "damage 0", "damage 2", "cycle 2", "cycle 3"]
+  wanted = each(1..=7)
+  var seen = List<Text>()
+  expect run(assembled(), plan, happening => {
+    seen.push(match happening {
+      :damaged(landing) => "damage {u32(landing.tag)}"
+      :ran(step) => "cycle {step.cycle}"
+    })
+
+    if seen.size == wanted { fail Enough {} }
+  }) fails Enough {}
+
+  expect seen.join(", ") == all_seen[..wanted].join(", ")
 }
 
 test "a copy of a run takes more damage as if the plan had ended with it" {

@@ -1,6 +1,6 @@
 // Follows each damage through a run, by the tags in the events, and says how it turned out.
 import ./bank { Advantage, Logged, Record }
-import ./session { Damage, Happening, Step }
+import ./session { Damage, Happening, Landing, Step }
 import ./storage { Place, Storage, Tag, place_count }
 
 // A loop can copy poison forever, so a story keeps only this many of its first and last entries,
@@ -103,7 +103,7 @@ pub fn Stories.new(damages: [Damage]) -> Stories { Stories { by_tag: damages.map
 
 pub fn Stories.observe(edit self, happening: Happening) {
   (cycle, step): (Int, Step?) = match happening {
-    :damaged(_, damage, _) => (damage.cycle, none)
+    :damaged(landing) => (landing.damage.cycle, none)
     :ran(ran) => (ran.cycle, some(ran))
   }
 
@@ -124,7 +124,7 @@ pub fn Stories.finish(take self, words: Storage) -> List<Story> {
 // one whose record it replaces.
 pub fn each_incident(happening: Happening, visit: fn(Tag, Incident)) {
   match happening {
-    :damaged(tag, damage, erased) => {
+    :damaged(Landing { tag, damage, erased }) => {
       visit(tag, :landed(damage.address))
       if erased is some(other) { visit(other, :covered(damage.address, tag)) }
     }
