@@ -6,6 +6,7 @@ import system
 import ./assembler { Assembly, Labels }
 import ./image
 import ./machine { Setup }
+import ./output { LostOutput, RunPrinter }
 import ./report
 import ./session { Cycle, Damage, Ending, Plan }
 import ./storage { Address, memory_words }
@@ -55,15 +56,9 @@ SurveyOptions is cli.Cli {
 AssembleOptions is cli.Cli { out as "-o --out FILE" }
 
 type BadInput { message: Text }
-type LostOutput { error: io.Error }
 
 const bad_input_code: u8 = 2
 const lost_output_code: u8 = 101
-
-// Output to a file or a pipe is buffered, and a program may never end. So a run flushes this often,
-// which is also when it finds that output was lost. A flush for every line would be ten times
-// slower.
-const cycles_per_flush = 1 << 16
 
 table exit_code(ending: Ending) -> u8 {
   :halted              => 0
@@ -92,22 +87,12 @@ fn main() -> u8 {
 
 fn perform(command: Command) -> u8 {
   match command {
-    :run(file, options) => exit_code(run(file, options))
-    :survey(file, options) => {
-      print_survey(file, options)
-      0
-    }
-    :assemble(source, options) => {
-      program = read_assembly(source).program
-      if io.is_same_file(source.path(), options.out.path()) {
-        fail BadInput { message: "--out is the source file" }
-      }
-
-      refuse_assembly_name(options.out)
-      io.save(options.out.path(), image.encode(program))
-      0
-    }
+    :run(file, options) => return exit_code(run(file, options))
+    :survey(file, options) => print_survey(file, options)
+    :assemble(source, options) => assemble(source, options)
   }
+
+  0
 }
 
 fn run(file: cli.File, options: RunOptions) -> Ending {
@@ -115,34 +100,30 @@ fn run(file: cli.File, options: RunOptions) -> Ending {
   damages = options.damage.map(text => parse_damage(text, assembly.labels))
   setup = setup_of(assembly, options.keep_newest)
   standard: Standard? = if options.compare { Standard.new(setup, options.max_cycles) } else { none }
-
-  plan = Plan {
-    damages,
-    max_cycles: standard?.limit else options.max_cycles,
-    is_traced: options.trace,
-  }
-
-  var stories = Stories.new(plan.damages), flushed_at: Cycle = 0
-  finish = session.run(setup, plan, happening => {
-    stories.observe(happening)
-    if options.trace { Console.print(report.trace_line(happening)) }
-    :ran(step) = happening else return
-    if step.event is :printed(value) { Console.print("{value}") }
-    if step.cycle - flushed_at >= cycles_per_flush {
-      flush()
-      flushed_at = step.cycle
-    }
-  })
-
-  text = report.text(finish, options.damage, stories.finish(finish.machine.words))
-  print("\n{text.trim_end()}\n")
+  max_cycles = standard?.limit else options.max_cycles
+  plan = Plan { damages, max_cycles, is_traced: options.trace }
+  ending = print_run(setup, plan, options.damage)
 
   // Judging runs the program again, which keeps all of that work out of a plain run.
-  if standard is some(against) {
-    print("\n{report.verdict_line(against.judge(plan.damages))}\n")
-  }
+  if standard is some(against) { print_verdict(against, plan.damages) }
+  ending
+}
 
+// Prints the run as it goes, and then its report. The names are the damages as the user wrote them.
+fn print_run(setup: Setup, plan: Plan, names: [Text]) -> Ending {
+  var stories = Stories.new(plan.damages), printer = RunPrinter.new(plan.is_traced)
+  finish = session.run(setup, plan, happening => {
+    stories.observe(happening)
+    printer.observe(happening)
+  })
+
+  text = report.text(finish, names, stories.finish(finish.machine.words))
+  output.print_now("\n{text.trim_end()}")
   finish.ending
+}
+
+fn print_verdict(standard: Standard, damages: [Damage]) {
+  output.print_now("\n{report.verdict_line(standard.judge(damages))}")
 }
 
 fn print_survey(file: cli.File, options: SurveyOptions) {
@@ -151,7 +132,17 @@ fn print_survey(file: cli.File, options: SurveyOptions) {
   chosen = parse_words(options.words, assembly.labels)
   standard = Standard.new(setup_of(assembly, options.keep_newest), options.max_cycles)
   words = if options.words.is_empty() { survey.default_words(standard, damages) } else { chosen }
-  print(report.survey_text(survey.take_survey(standard, damages, words), assembly))
+  output.print_now(report.survey_text(survey.take_survey(standard, damages, words), assembly))
+}
+
+fn assemble(source: cli.File, options: AssembleOptions) {
+  program = read_assembly(source).program
+  if io.is_same_file(source.path(), options.out.path()) {
+    fail BadInput { message: "--out is the source file" }
+  }
+
+  refuse_assembly_name(options.out)
+  io.save(options.out.path(), image.encode(program))
 }
 
 fn setup_of(assembly: Assembly, keep_newest: Bool) -> Setup {
@@ -160,13 +151,6 @@ fn setup_of(assembly: Assembly, keep_newest: Bool) -> Setup {
     policy: if keep_newest { :keep_newest } else { :keep_gravest },
   }
 }
-
-fn print(text: Str) {
-  io.with_stdout(add => add(text)) catch error { fail LostOutput { error } }
-}
-
-// This waits for a slow reader, and fails if anything that was printed earlier has been lost.
-fn flush() { print("") }
 
 fn read_program(file: cli.File) -> Assembly {
   if is_assembly(file.path()) { read_assembly(file) } else { read_image(file) }

@@ -63,7 +63,7 @@ pub fn survey_text(survey: Survey, assembly: Assembly) -> Text {
   }
 
   totals = Verdict.all.map(verdict => "{pairs[Int(verdict)]} {verdict.name}")
-  "{lines}\nTotal: {totals.join(", ")}\n"
+  "{lines}\nTotal: {totals.join(", ")}"
 }
 
 // Returns what follows the address of each of the program's words, such as " (prices+2)".
