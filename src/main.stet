@@ -117,7 +117,7 @@ fn print_run(setup: Setup, plan: Plan, names: [Text]) -> Ending {
     printer.observe(happening)
   })
 
-  text = report.text(finish, names, stories.finish(finish.machine.words))
+  text = report.text(finish, names, stories.finish(finish.machine))
   output.print_now("\n{text.trim_end()}")
   finish.ending
 }

@@ -110,7 +110,7 @@ fn expect_same_as_model(sample: Sample) -> Observed {
     if not plain.spoiled_by.has(place) { expect machine.words.get(place) == :clean(u32(value)) }
   }
 
-  for damage, story in real.stories {
+  for damage, story in real.account.stories {
     expect story.outcome().name == plain.outcome(damage)
     expect story.remaining
       == plain.spoiled_by.keys().filter(at => plain.spoiled_by[at] == damage).sorted()
@@ -183,7 +183,7 @@ test "fixed random runs agree with the model, and reach every outcome, ending an
   var rng = random.new(1), outcomes = Set<Outcome>(), endings = Set<Text>(), losses = 0
   for _ in 0..1000 {
     real = expect_same_as_model(draw_sample(edit rng, Op.all))
-    outcomes.extend(real.stories.map(story => story.outcome()))
+    outcomes.extend(real.account.stories.map(story => story.outcome()))
     endings.add(ending_name(real.finish.ending))
     losses += Int(real.finish.machine.errors.has_lost)
   }
@@ -252,7 +252,7 @@ test "a run is the same without the damage that was overwritten unread" (seed: u
   healthy = observe(sample.setup, [], max_cycles)
   for damage in sample.damages {
     damaged = observe(sample.setup, [damage], max_cycles)
-    if damaged.stories[0].outcome() == :overwritten {
+    if damaged.account.stories[0].outcome() == :overwritten {
       expect_same_run(damaged, healthy)
       expect damaged.finish.machine == healthy.finish.machine
     }
@@ -279,7 +279,7 @@ fn expect_unread_damage_is_harmless(edit rng: random.Rng) -> (Observed, Size) {
   damaged = observe(sample.setup, sample.damages + unread, max_cycles)
   expect_same_run(damaged, spared)
   expect damaged.finish.machine == spared.finish.machine
-  expect damaged.stories[sample.damages.size..].all(
+  expect damaged.account.stories[sample.damages.size..].all(
     story => story.outcome() is :overwritten | :covered
   )
   (spared, unread.size)

@@ -4,9 +4,9 @@ import ./assembler { Assembly }
 import ./bank { Bank, Cause, Logged }
 import ./decide { Mistake }
 import ./isa
-import ./session { Finish, Happening, Step }
+import ./session { Cycle, Finish, Happening, Step }
 import ./storage { Place, Tag, place_name }
-import ./stories { Entry, Incident, Outcome, Story }
+import ./stories { Account, Entry, Incident, Outcome, Story }
 import ./survey { Span, Survey }
 import ./verdicts { Judgement, Verdict }
 
@@ -15,17 +15,16 @@ const trace_cycle_width = 11
 const trace_instruction_width = 26
 
 // The names are the damages as the user wrote them, one for each story.
-pub fn text(finish: Finish, names: [Text], damages: [Story]) -> Text {
-  require names.size == damages.size
+pub fn text(finish: Finish, names: [Text], account: Account) -> Text {
+  require names.size == account.stories.size
 
-  last_handled = damages.filter_map(story => story.last_handled).max()
-  running_since = if finish.machine.interrupted is none { none } else { last_handled }
   var report = "{ending_text(finish)}\n"
-  for index, story in damages {
-    report.add("\nDamage {index + 1} ({names[index]}): {story_text(story, running_since)}")
+  for index, story in account.stories {
+    outcome = explanation(story.outcome(), account.handler_running_since)
+    report.add("\nDamage {index + 1} ({names[index]}): {outcome}\n{events_text(story)}")
   }
 
-  if not damages.is_empty() { report.add("\n{bank_text(finish.machine.errors)}") }
+  if not account.stories.is_empty() { report.add("\n{bank_text(finish.machine.errors)}") }
   report
 }
 
@@ -100,8 +99,7 @@ pub fn ending_text(finish: Finish) -> Text {
   }
 }
 
-// `running_since` is the cycle of the check that called the handler, if that was still running.
-fn explanation(outcome: Outcome, running_since: Int?) -> Text {
+fn explanation(outcome: Outcome, handler_running_since: Cycle?) -> Text {
   match outcome {
     :too_late => "too late. The run ended before this cycle."
     :overwritten => "overwritten. The word got a new value before anything read it."
@@ -110,7 +108,7 @@ fn explanation(outcome: Outcome, running_since: Int?) -> Text {
     :latent => "latent. Nothing read the word after it was damaged."
     :carried => "carried. It was copied, but nothing depended on a copy."
     :handled => "handled. The program depended on it, and its handler was called."
-    :fatal => if running_since is some(cycle) {
+    :fatal => if handler_running_since is some(cycle) {
       call = "The check at cycle {cycle} called the handler, and no retry or skip had ended it."
       "fatal. It was used while the handler was running. {call}"
     } else {
@@ -119,7 +117,7 @@ fn explanation(outcome: Outcome, running_since: Int?) -> Text {
   }
 }
 
-fn story_text(story: Story, running_since: Int?) -> Text {
+fn events_text(story: Story) -> Text {
   var rows = List<List<Text>>(), told = 0
   for entry in story.highlights() {
     skipped = entry.position - told
@@ -132,7 +130,7 @@ fn story_text(story: Story, running_since: Int?) -> Text {
     rows.push(["at the end", "", "the poison is still in {places_text(story.remaining)}"])
   }
 
-  "{explanation(story.outcome(), running_since)}\n{indented_table(rows)}"
+  indented_table(rows)
 }
 
 fn entry_row(entry: Entry) -> List<Text> {

@@ -1,7 +1,8 @@
 // Follows each damage through a run, by the tags in the events, and says how it turned out.
 import ./bank { Advantage, Logged, Record }
-import ./session { Damage, Happening, Landing, Step }
-import ./storage { Place, Storage, Tag, place_count }
+import ./machine { Machine }
+import ./session { Cycle, Damage, Happening, Landing, Step }
+import ./storage { Place, Tag, place_count }
 
 // A loop can copy poison forever, so a story keeps only this many of its first and last entries,
 // and the one that its outcome rests on.
@@ -38,7 +39,6 @@ pub type Story {
   pub readonly omitted: Size = 0,  // the entries between the opening and the closing
   pub readonly closing: List<Entry> = [],
   pub readonly remaining: List<Place> = [],  // where its poison is when the run ends
-  pub readonly last_handled: Int? = none,    // the cycle of its latest check to call the handler
   was_copied: Bool = false,
   was_fatal: Bool = false,
   first_use: Entry? = none,
@@ -84,7 +84,6 @@ inline fn Story.add(edit self, cycle: Int, step: Step?, incident: Incident) {
     :used(record, _) => {
       if @first_use is none { @first_use = entry }
       @was_fatal = record.severity == :fatal
-      if not @was_fatal { @last_handled = cycle }
     }
   }
 
@@ -97,32 +96,47 @@ inline fn Story.add(edit self, cycle: Int, step: Step?, incident: Incident) {
   @closing.push(entry)
 }
 
-pub type Stories { by_tag: List<Story> }
+// What there is to tell of a run that has ended.
+pub data Account {
+  stories: List<Story>,  // one for each damage, in the plan's order
+
+  // If the handler was still running, this is the cycle of the check that called it.
+  handler_running_since: Cycle?,
+}
+
+pub type Stories { by_tag: List<Story>, handler_called_in: Cycle? = none }
 
 pub fn Stories.new(damages: [Damage]) -> Stories { Stories { by_tag: damages.map(_ => Story {}) } }
 
-pub fn Stories.observe(edit self, happening: Happening) {
-  (cycle, step): (Int, Step?) = match happening {
+// This and `each_incident` are inlined, since a call would slow every run that has many events.
+pub inline fn Stories.observe(edit self, happening: Happening) {
+  (cycle, step): (Cycle, Step?) = match happening {
     :damaged(landing) => (landing.damage.cycle, none)
     :ran(ran) => (ran.cycle, some(ran))
   }
 
   each_incident(happening, (tag, incident) => @by_tag[u32(tag)].add(cycle, step, incident))
+  if happening is :ran(ran)
+      and ran.event is :checked(record, _)
+      and record.severity == :recoverable {
+    @handler_called_in = cycle
+  }
 }
 
-// Returns a story for each damage, in the plan's order, given the words as the run left them.
-pub fn Stories.finish(take self, words: Storage) -> List<Story> {
+// Takes the machine as the run left it.
+pub fn Stories.finish(take self, machine: Machine) -> Account {
   var stories = take @by_tag
   for place in 0..place_count {
-    if words.get(place) is :poison(tag) { stories[u32(tag)].remaining.push(place) }
+    if machine.words.get(place) is :poison(tag) { stories[u32(tag)].remaining.push(place) }
   }
 
-  stories
+  handler_running_since = if machine.interrupted is none { none } else { @handler_called_in }
+  Account { stories, handler_running_since }
 }
 
 // One happening can touch three damages: the one that's copied, the one that it lands on, and the
 // one whose record it replaces.
-pub fn each_incident(happening: Happening, visit: fn(Tag, Incident)) {
+pub inline fn each_incident(happening: Happening, visit: fn(Tag, Incident)) {
   match happening {
     :damaged(Landing { tag, damage, erased }) => {
       visit(tag, :landed(damage.address))
@@ -137,16 +151,17 @@ pub fn each_incident(happening: Happening, visit: fn(Tag, Incident)) {
           visit(other, :covered(poison.to, poison.tag))
         }
 
-        if poison.logged is some(:replaced(_, lost, advantage)) {
-          visit(lost.tag, :record_replaced(poison.tag, advantage))
-        }
+        if poison.logged is some(logged) { visit_replaced(logged, poison.tag, visit) }
       }
       :checked(record, logged) => {
         visit(record.tag, :used(record, logged))
-        if logged is :replaced(_, lost, advantage) {
-          visit(lost.tag, :record_replaced(record.tag, advantage))
-        }
+        visit_replaced(logged, record.tag, visit)
       }
     }
   }
+}
+
+// If the record of the damage `tag` pushed out another, that's an incident of the other's damage.
+inline fn visit_replaced(logged: Logged, tag: Tag, visit: fn(Tag, Incident)) {
+  if logged is :replaced(_, lost, advantage) { visit(lost.tag, :record_replaced(tag, advantage)) }
 }

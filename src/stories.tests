@@ -6,7 +6,7 @@ import ./test_runs { observe }
 // Each hit is an address and a cycle.
 fn stories_of(source: Str, hits: [(u16, Int)]) -> List<Story> {
   damages = hits.map(((address, cycle)) => Damage { address, cycle })
-  observe(Setup { program: assembler.assemble(source).program }, damages, 100).stories
+  observe(Setup { program: assembler.assemble(source).program }, damages, 100).account.stories
 }
 
 fn outcomes_of(source: Str, hits: [(u16, Int)]) -> List<Outcome> {

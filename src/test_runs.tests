@@ -3,13 +3,13 @@ import ./machine { Setup }
 import ./model { Model }
 import ./report
 import ./session { Cycle, Damage, Finish, Plan }
-import ./stories { Stories, Story }
+import ./stories { Account, Stories }
 
 pub data Observed {
   output: List<Int>,
   output_before_check: Size?,  // how many values came before the first machine check
   finish: Finish,
-  stories: List<Story>,
+  account: Account,
 }
 
 pub fn observe(setup: Setup, damages: [Damage], max_cycles: Cycle) -> Observed {
@@ -23,11 +23,13 @@ pub fn observe(setup: Setup, damages: [Damage], max_cycles: Cycle) -> Observed {
     }
   })
 
-  Observed { output, output_before_check, stories: stories.finish(finish.machine.words), finish }
+  Observed { output, output_before_check, account: stories.finish(finish.machine), finish }
 }
 
 // The damages' names are left blank.
-pub fn Observed.report_text(self) -> Text { report.text(@finish, @stories.map(_ => ""), @stories) }
+pub fn Observed.report_text(self) -> Text {
+  report.text(@finish, @account.stories.map(_ => ""), @account)
+}
 
 // The model knows none of the code's types, so it's given plain numbers.
 pub fn run_model(setup: Setup, damages: [Damage], max_cycles: Cycle) -> Model {
