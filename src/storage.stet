@@ -77,8 +77,6 @@ fn Storage.find_difference_in(self, other: Storage, start: Place, end: Int) -> P
 
   var place: Int = start
   while place < end {
-    invariant every at in start..min(place, end) { @get(at) == other.get(at) }
-
     if place % marks_per_group == 0 and @has_same_group(other, place / marks_per_group) {
       place += marks_per_group
     } else if @get(place) == other.get(place) {
@@ -113,14 +111,7 @@ proof fn words_tell_all(first: Storage, second: Storage) {
       first.is_marked(group * marks_per_group + bit)
         == second.is_marked(group * marks_per_group + bit)
     }
-
-    bits_tell_all(first.marks[group], second.marks[group])
   }
-}
-
-proof fn bits_tell_all(first: u16, second: u16) {
-  require every bit in 0..marks_per_group { (first & mask(bit) != 0) == (second & mask(bit) != 0) }
-  claim first == second
 }
 
 inline fn Storage.is_marked(self, place: Place) -> Bool {

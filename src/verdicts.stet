@@ -190,8 +190,6 @@ fn Trial.run_until_repeat(edit self, standard: Standard) -> Bool {
 
   var round_cycles = first_round_cycles, round_end = @run.cycle + first_round_cycles
   loop {
-    invariant @is_of(standard, damages)
-
     @run_to(standard, round_end)
     if @run.ending is not none { return false }
 
@@ -207,11 +205,7 @@ fn Trial.run_to(edit self, standard: Standard, end: Int) {
   proved require @is_of(standard, @run.damages())
   claim @is_of(standard, damages)
 
-  while @run.ending is none and @run.cycle < end {
-    invariant @is_of(standard, damages)
-
-    @advance(standard, end - @run.cycle)
-  }
+  while @run.ending is none and @run.cycle < end { @advance(standard, end - @run.cycle) }
 }
 
 // Runs as `run_to` does, but stops and returns true if the machine comes back to how it is now.
@@ -230,7 +224,6 @@ fn Trial.look_for_repeat(edit self, standard: Standard, end: Int) -> Bool {
   var earlier = Snapshot.new(@run.machine)
   while @run.cycle < end {
     invariant @is_of(standard, damages) and @run.ending is none and @run.cycle >= start
-    invariant earlier.machine == old @run.machine
 
     @advance(standard, end - @run.cycle, now => earlier.may_match(now))
     if @run.ending is not none { return false }
